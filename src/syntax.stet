@@ -1,0 +1,35 @@
+// What the model file and the stock file have in common.
+import unicode
+import ./model { Color }
+
+// Something wrong in a file. It has no line number if it's about the whole file.
+pub data Mistake { line_number: Int?, message: Text }
+
+// A line without its comment and its trailing spaces.
+pub data Line { number: Int, text: Str }
+
+pub fn Line.mistake(self, message: Str) -> Mistake { Mistake { line_number: @number, message } }
+
+// Keeps blank lines, but leaves out those that hold only a comment.
+pub fn lines(file: Str) -> List<Line> {
+  var kept = List<Line>()
+  for index, line in file.trim_prefix("\u{feff}").lines() {
+    (text, comment) = line.cut('#')
+    if comment is none or not text.is_blank() {
+      kept.push(Line { number: index + 1, text: text.trim_end() })
+    }
+  }
+
+  kept
+}
+
+// Both files spell a color this way, so that "Light  Gray" in one is "light gray" in the other.
+pub fn Line.color(self, words: [Str]) -> Color {
+  name = unicode.lower(words.join(" "))
+  if name.is_empty() { fail @mistake("the color's name is missing") }
+  if name.char_list().any(c => c.is_unsafe_to_print()) {
+    fail @mistake("the color's name has a control character")
+  }
+
+  name
+}
