@@ -1,0 +1,36 @@
+import ./syntax { Mistake }
+
+fn listed(file: Str) -> List<Text> {
+  parse(file).counts.map((kind, count) => "{count} {kind.name()}")
+}
+
+test "lines for one kind add up, however it's turned or spelled" {
+  expect listed("3 2x4 light gray\n\n# more\n 4\t4X2 Light  GRAY # new\n0 2x4 red\n")
+    == ["7 2x4 light gray", "0 2x4 red"]
+}
+
+test "there are none of a kind that isn't listed" {
+  expect parse("3 1x2 red").count(Kind { color: "blue", shape: Shape(1, 2) }) == 0
+}
+
+test "a bad line is refused" {
+  line = each(
+    "3 2x4",
+    "-1 2x4 red",
+    "many 2x4 red",
+    "9223372036854775808 2x4 red",
+    "9223372036854775807 1x1 red",
+    "3 2 red",
+    "3 0x4 red",
+    "3 2x-4 red",
+    "3 2x4x1 red",
+  )
+  expect parse("1 1x1 red\n{line}") fails Mistake { line_number: some(2), .. }
+}
+
+test "a damaged file is read or refused" (position: u8, mark: Char) {
+  var file = "12 2x4 red # a\n1 1x1 light gray\n"
+  file.insert(Int(position) % file.size, "{mark}")
+  stock = parse(file) catch _ { return }
+  expect stock.counts.size <= 2
+}
