@@ -7,6 +7,10 @@ pub data Brick { color: Color, corner: Spot, rows: Side, columns: Side }
 
 pub fn Brick.kind(self) -> Kind { Kind { color: @color, shape: Shape(@rows, @columns) } }
 
+pub fn Brick.raised(self, layers: Int) -> Brick {
+  Brick { ..self, corner: Spot { ..@corner, layer: @corner.layer + layers } }
+}
+
 pub spec fn covers(brick: Brick, spot: Spot) -> Bool {
   spot.layer == brick.corner.layer
     and brick.corner.row <= spot.row < brick.corner.row + brick.rows

@@ -1,0 +1,156 @@
+// Finds the groups of bricks that hold together.
+import ./brick { Brick, are_owners, covers, owners }
+import ./model { Spot }
+
+// Two bricks are attached if they overlap in adjacent layers. Lying side by side doesn't count.
+pub spec fn are_attached(a: Brick, b: Brick) -> Bool {
+  (a.corner.layer - b.corner.layer).abs() == 1
+    and a.corner.row < b.corner.row + b.rows
+    and b.corner.row < a.corner.row + a.rows
+    and a.corner.column < b.corner.column + b.columns
+    and b.corner.column < a.corner.column + a.columns
+}
+
+// Whether a chain of that many attachments leads from one brick to another.
+pub spec fn is_chain(bricks: [Brick], from: Int, to: Int, length: Int) -> Bool {
+  if not 0 <= to < bricks.size { return false }
+  if length <= 0 { return from == to }
+  any last in 0..bricks.size {
+    are_attached(bricks[last], bricks[to]) and is_chain(bricks, from, last, length - 1)
+  }
+}
+
+spec data Chain { length: Int }
+
+pub spec fn are_chained(bricks: [Brick], from: Int, to: Int) -> Bool {
+  any chain: Chain { is_chain(bricks, from, to, chain.length) }
+}
+
+proof fn chained_by(bricks: [Brick], from: Int, to: Int, chain: Chain) {
+  require is_chain(bricks, from, to, chain.length)
+  claim are_chained(bricks, from, to)
+}
+
+// Attached bricks have the same leader, and a chain leads to each brick from its leader. So two
+// bricks have the same leader exactly when they hold together.
+pub spec fn are_leaders(leaders: [Int], bricks: [Brick]) -> Bool {
+  leaders.size == bricks.size and every i in 0..bricks.size {
+    are_chained(bricks, leaders[i], i) and every j in 0..bricks.size {
+      if are_attached(bricks[i], bricks[j]) { leaders[i] == leaders[j] }
+    }
+  }
+}
+
+// The indexes of the bricks that are attached to this one, with repeats.
+fn attached_to(brick: Brick, bricks: [Brick], covered: Map<Spot, Int>) -> List<Int> {
+  proved require are_owners(covered, bricks)
+  claim every index in result {
+    0 <= index < bricks.size and are_attached(brick, bricks[index])
+  }
+
+  claim every index, other in bricks {
+    if are_attached(brick, other) { result.has(index) }
+  }
+
+  in_the_way(brick.raised(-1), bricks, covered) + in_the_way(brick.raised(1), bricks, covered)
+}
+
+spec fn collide(a: Brick, b: Brick) -> Bool {
+  covers(a, meeting_spot(a, b)) and covers(b, meeting_spot(a, b))
+}
+
+// If two bricks share any spot, they share this one.
+spec fn meeting_spot(a: Brick, b: Brick) -> Spot {
+  Spot {
+    layer: a.corner.layer,
+    row: max(a.corner.row, b.corner.row),
+    column: max(a.corner.column, b.corner.column),
+  }
+}
+
+fn in_the_way(brick: Brick, bricks: [Brick], covered: Map<Spot, Int>) -> List<Int> {
+  proved require are_owners(covered, bricks)
+  claim every index in result { 0 <= index < bricks.size and collide(brick, bricks[index]) }
+  claim every index, other in bricks {
+    if collide(brick, other) { result.has(index) }
+  }
+
+  brick.spots().filter_map(spot => covered.get(spot))
+}
+
+const unreached = -1
+
+// For each brick, the index of the one that stands for its section.
+fn leaders_of(bricks: [Brick]) -> List<Int> {
+  claim are_leaders(result, bricks)
+
+  covered = owners(bricks) else panic("a plan's bricks don't collide")
+  var leaders = List.filled(bricks.size, unreached)
+  spec var lengths = List.filled(bricks.size, 0)
+  for leader in 0..bricks.size {
+    invariant is_search_state(bricks, leaders, lengths, [])
+    invariant every i in 0..leader { leaders[i] != unreached }
+
+    if leaders[leader] != unreached { continue }
+    leaders[leader] = leader
+    spec lengths[leader] = 0
+    var pending: List<Int> = [leader]
+    while not pending.is_empty() {
+      invariant is_search_state(bricks, leaders, lengths, pending)
+      invariant every i in 0..=leader { leaders[i] != unreached }
+      invariant every i in pending { 0 <= i < bricks.size and leaders[i] == leader }
+
+      current = pending.remove(pending.size - 1)
+      neighbors = attached_to(bricks[current], bricks, covered)
+      for at, next in neighbors {
+        invariant is_search_state(bricks, leaders, lengths, pending + [current])
+        invariant every i in 0..=leader { leaders[i] != unreached }
+        invariant every i in pending { 0 <= i < bricks.size and leaders[i] == leader }
+        invariant leaders[current] == leader and every i in neighbors[..at] { leaders[i] == leader }
+
+        if leaders[next] == unreached {
+          leaders[next] = leader
+          spec lengths[next] = lengths[current] + 1
+          pending.push(next)
+        }
+      }
+    }
+  }
+
+  prove every i in 0..bricks.size { are_chained(bricks, leaders[i], i) } by {
+    chained_by(bricks, leaders[i], i, Chain { length: lengths[i] })
+  }
+
+  leaders
+}
+
+// Each brick that's been reached has a chain from its leader, and unless it's pending, it has
+// passed that leader on.
+spec fn is_search_state(bricks: [Brick], leaders: [Int], lengths: [Int], pending: [Int]) -> Bool {
+  leaders.size == bricks.size and lengths.size == bricks.size and every i in 0..bricks.size {
+    if leaders[i] != unreached {
+      lengths[i] >= 0
+        and is_chain(bricks, leaders[i], i, lengths[i])
+        and every j in 0..bricks.size {
+          if are_attached(bricks[i], bricks[j]) { pending.has(i) or leaders[j] == leaders[i] }
+        }
+    }
+  }
+}
+
+pub data Section { bricks: List<Brick> }
+
+pub fn Section.cube_count(self) -> Int { @bricks.sum(brick => brick.rows * brick.columns) }
+
+// Splits the bricks into sections, the one with the most cubes first. All but that one are loose.
+// Sections of the same size are in the order of their first bricks.
+pub fn split(bricks: [Brick]) -> List<Section> {
+  var by_leader = Map<Int, Section>()
+  for index, leader in leaders_of(bricks) {
+    by_leader.get_or_insert(leader, Section { bricks: [] }).bricks.push(bricks[index])
+  }
+
+  var sections = by_leader.values()
+  sections.sort_by_int(section => -section.cube_count())
+  sections
+}
