@@ -9,6 +9,7 @@ pub type Count = Int where it >= 0
 pub data Shape { short: Side, long: Side } where short <= long
 
 pub fn Shape.new(a: Side, b: Side) -> Shape { Shape { short: min(a, b), long: max(a, b) } }
+pub fn Shape.studs(self) -> Int { @short * @long }
 
 // Bricks of one kind can stand in for each other.
 pub data Kind { color: Color, shape: Shape }
