@@ -1,0 +1,32 @@
+import ./samples { brick_at, model_of }
+import ./stock { Shape }
+
+fn planned(layers: Str, box: Str) -> List<Brick> { plan(model_of(layers), stock.parse(box)) }
+
+fn refusal(layers: Str, box: Str) -> Refusal? {
+  _ = planned(layers, box) catch Refusal(reason) { return reason }
+  none
+}
+
+const block = "RRR RRR RRR/RRR RGR RRR/RRR RRR RRR"
+
+test "a hidden cube takes a color that's left over" {
+  expect planned(block, "26 1x1 red\n1 1x1 pink").has(brick_at((1, 1, 1), 1, 1, "pink"))
+}
+
+test "too few studs are reported for each visible color, and for the whole model" {
+  expect refusal(block, "25 1x1 red\n9 1x1 pink")
+    == :too_few_studs([Shortage { color: "red", cubes: 26, studs: 25 }])
+  expect refusal(block, "13 1x2 red")
+    == :too_few_studs([Shortage { color: none, cubes: 27, studs: 26 }])
+}
+
+test "a search that gives up says what it lacked" {
+  one_more = Map.of_pairs([(Kind { color: "red", shape: Shape(1, 1) }, 1)])
+  expect refusal("RRR", "2 1x2 red") == :not_found(one_more)
+}
+
+test "the largest counts and sizes don't overflow" {
+  huge = Int.max_value()
+  expect planned("RR", "{huge} {huge}x{huge} red\n{huge} 1x2 red\n{huge} 1x2 pink").size == 1
+}
