@@ -1,0 +1,47 @@
+import ./samples { brick_at }
+import ./stock
+
+test "a report has a key, each layer, the totals and the loose sections" {
+  bricks = [
+    brick_at((0, 0, 0), 1, 1),
+    brick_at((0, 0, 1), 1, 2),
+    brick_at((1, 0, 2), 1, 1, "pink"),
+    brick_at((3, 0, 1), 1, 2),
+  ]
+  palette: Map<Char, Color> = Map.of_pairs([('B', "blue"), ('R', "red")])
+  expect write(bricks, palette, stock.parse("5 1x2 red\n1 1x1 red\n3 1x1 pink")) == """
+    Colors: R = red, 1 = pink
+    Layers are seen from above. A · is a bare stud of the layer below, and a ! marks a loose brick.
+
+    Layer 1 of 4: 1 of 1x1 red, 1 of 1x2 red
+          1   2   3
+        ┌───┬───────┐
+      1 │ R!│ R   R │
+        └───┴───────┘
+
+    Layer 2 of 4: 1 of 1x1 pink
+          1   2   3
+                ┌───┐
+      1   ·   · │ 1 │
+                └───┘
+
+    Layer 3 of 4: empty
+
+    Layer 4 of 4: 1 of 1x2 red
+          1   2   3
+            ┌───────┐
+      1     │ R!  R!│
+            └───────┘
+
+    Bricks used: 4
+      used  in stock  brick
+         1         3  1x1 pink
+         1         1  1x1 red
+         2         5  1x2 red
+
+    Loose sections: 2
+      1 brick (2 cubes) from layer 4, row 1, column 2
+      1 brick (1 cube) from layer 1, row 1, column 1
+
+    """
+}
