@@ -7,9 +7,10 @@ import ./sections { Section }
 import ./stock { Kind, Stock }
 import ./validity { tally }
 
-pub fn write(bricks: [Brick], palette: Map<Char, Color>, stock: Stock) -> Text {
+// The first group is the main section, and the rest are loose.
+pub fn write(groups: [Section], palette: Map<Char, Color>, stock: Stock) -> Text {
+  bricks = groups.flat_map(section => section.bricks)
   marks = color_marks(bricks, palette)
-  groups = sections.split(bricks)
   parts = [key(marks)]
     + diagrams(groups, marks)
     + [bricks_used(bricks, stock), loose_sections(groups[1..])]

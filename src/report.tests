@@ -9,7 +9,8 @@ test "a report has a key, each layer, the totals and the loose sections" {
     brick_at((3, 0, 1), 1, 2),
   ]
   palette: Map<Char, Color> = Map.of_pairs([('B', "blue"), ('R', "red")])
-  expect write(bricks, palette, stock.parse("5 1x2 red\n1 1x1 red\n3 1x1 pink")) == """
+  box = stock.parse("5 1x2 red\n1 1x1 red\n3 1x1 pink")
+  expect write(sections.split(bricks), palette, box) == """
     Colors: R = red, 1 = pink
     Layers are seen from above. A · is a bare stud of the layer below, and a ! marks a loose brick.
 
