@@ -13,7 +13,8 @@ import ./syntax { Mistake }
 data Options {
   model: cli.File,  // lines such as "R = red", then each layer from the bottom: "---" and its rows
   stock: cli.File,  // lines such as "12 2x4 red"
-  seed: Int = 1,    // another number may give another plan
+  seed: Int = 1,  // another number may give another plan
+  effort: planner.Effort = 1,  // search up to this many times as long
 }
 
 Options is cli.Cli { model as "MODEL", stock as "STOCK" }
@@ -42,8 +43,8 @@ fn explain(refusal: Refusal) -> List<Text> {
   match refusal {
     :too_few_studs(shortages) => shortages.map(describe)
     :not_found(missing) => [
-      "no plan was found, and the closest try lacked {report.list_of(missing)}",
-      "a plan may still exist: try another --seed",
+      "no plan was found, and the last try lacked {report.list_of(missing)}",
+      "a plan may still exist: try a higher --effort or another --seed",
     ]
   }
 }
@@ -56,7 +57,7 @@ fn describe(shortage: Shortage) -> Text {
 fn run(options: Options) -> Outcome {
   drawn = load(options.model, drawing.parse)
   box = load(options.stock, stock.parse)
-  bricks = planner.plan(drawn.model, box, options.seed) catch refusal {
+  bricks = planner.plan(drawn.model, box, options.seed, options.effort) catch refusal {
     fail Failure { outcome: :no_plan, messages: explain(refusal) }
   }
 

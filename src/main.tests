@@ -39,6 +39,7 @@ test "bad input is named, and exits with 2" with scenarios {
     }
 
     expect run_command("model").exit_code == 2
+    expect run_command("model stock --effort 0").exit_code == 2
   })
 }
 
@@ -52,8 +53,8 @@ test "a stock that's too small exits with 3, and prints no plan" with scenarios 
 test "a search that gives up doesn't blame the stock" with scenarios {
   with_files("RRR", "9 1x2 red", () => {
     stderr = """
-      bricks: no plan was found, and the closest try lacked 1 of 1x1 red
-      bricks: a plan may still exist: try another --seed
+      bricks: no plan was found, and the last try lacked 1 of 1x1 red
+      bricks: a plan may still exist: try a higher --effort or another --seed
 
       """
     expect run_command("model stock") == CommandResult { exit_code: 3, stderr }

@@ -2,10 +2,12 @@
 import random
 import ./brick { Brick }
 import ./model { Model }
+import ./search/balance { balance }
 import ./search/cover
 import ./search/grid { Grid }
 import ./search/layout { Layout }
 import ./search/paint
+import ./search/state { Search }
 import ./search/supply { Supply }
 import ./shortage { Shortage }
 import ./stock { Kind, Stock }
@@ -13,9 +15,16 @@ import ./validity
 
 pub type Refusal =
   | too_few_studs(List<Shortage>)  // no plan exists
-  | not_found(Map<Kind, Int>)      // the search gave up, and its closest try lacked these bricks
+  | not_found(Map<Kind, Int>)      // the search gave up, and its last try lacked these bricks
 
-pub fn plan(model: Model, stock: Stock, seed: Int = 1) -> List<Brick> {
+// How many times the usual work the search may do. The limit keeps that amount inside an Int.
+pub type Effort = Int where 1 <= it <= 1_000_000
+
+// Work is counted in moves and not in time, so that the same input always gives the same plan.
+const base_work = 300_000
+const work_per_cube = 10
+
+pub fn plan(model: Model, stock: Stock, seed: Int = 1, effort: Effort = 1) -> List<Brick> {
   claim if succeeds { validity.fill_exactly(result, model) }
   claim if succeeds { validity.show_right_colors(result, model) }
   claim if succeeds { validity.stay_in_stock(result, stock) }
@@ -23,18 +32,20 @@ pub fn plan(model: Model, stock: Stock, seed: Int = 1) -> List<Brick> {
   shortages = shortage.find(model, stock)
   if not shortages.is_empty() { fail Refusal.too_few_studs(shortages) }
 
-  bricks = search(model, stock, seed)
+  bricks = search(model, stock, seed, effort)
   missing = missing_from(stock, bricks)
   if not missing.is_empty() { fail Refusal.not_found(missing) }
   if not validity.are_valid(bricks, model, stock) { panic("the search's bricks break a rule") }
   bricks
 }
 
-fn search(model: Model, stock: Stock, seed: Int) -> List<Brick> {
+fn search(model: Model, stock: Stock, seed: Int, effort: Effort) -> List<Brick> {
   grid = Grid(model)
   var layout = Layout(grid, Supply(stock, grid)), rng = random.new(seed)
   cover.cover_layers(edit layout, grid, edit rng)
-  paint.bricks_of(layout, grid, stock)
+  var state = Search { layout, rng }
+  balance(edit state, grid, effort * (base_work + work_per_cube * grid.cubes.size))
+  paint.bricks_of(state.layout, grid, stock)
 }
 
 fn missing_from(stock: Stock, bricks: [Brick]) -> Map<Kind, Int> {

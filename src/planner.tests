@@ -30,3 +30,16 @@ test "the largest counts and sizes don't overflow" {
   huge = Int.max_value()
   expect planned("RR", "{huge} {huge}x{huge} red\n{huge} 1x2 red\n{huge} 1x2 pink").size == 1
 }
+
+test "a plan is found where taking the largest brick first is a dead end" {
+  expect planned("RRRRRR", "1 1x4 red\n2 1x3 red").map(brick => brick.columns) == [3, 3]
+}
+
+test "a lower layer gives up a brick that only it can do without" {
+  expect planned("RRR RRR/RRRRRR", "2 1x3 red\n1 2x2 red\n1 1x2 red").size == 4
+}
+
+test "a brick of a visible color isn't wasted on a hidden cube" {
+  bricks = planned(block, "2 3x3 red\n2 1x3 red\n2 1x1 red\n1 1x1 pink")
+  expect bricks.has(brick_at((1, 1, 1), 1, 1, "pink"))
+}

@@ -3,6 +3,7 @@
 // A brick that's wholly hidden gets its color last, from whatever is left over. So each shape has a
 // pool for each visible color, and one for all of its colors together. A visible brick draws on two
 // pools, and a hidden one only on the last.
+import random { Rng }
 import ../stock { Kind, Shape, Stock }
 import ./grid { Grid }
 
@@ -20,6 +21,7 @@ pub type Supply {
 }
 
 const first_price_per_stud = 100
+const price_step = 20
 
 pub fn Supply.new(stock: Stock, grid: Grid) -> Supply {
   // With a 1x1 there's always a way to finish a layer, even if it has to be overdrawn.
@@ -45,6 +47,8 @@ pub fn Supply.new(stock: Stock, grid: Grid) -> Supply {
 fn Supply.shape_pool(self, need: Need) -> Int { (need.shape + 1) * @pools_per_shape - 1 }
 fn Supply.color_pool(self, need: Need) -> Int? { need.shape * @pools_per_shape + (try need.color) }
 
+fn Pool.is_overdrawn(self) -> Bool { @users.size > @limit }
+
 fn Pool.surcharge(self) -> Int {
   if @users.size >= @limit { @price } else { 0 }
 }
@@ -59,14 +63,31 @@ pub fn Supply.draw(edit self, need: Need, user: Int) {
   for index in [@color_pool(need), @shape_pool(need)] {
     edit pool = @pools[index else continue]
     pool.users.add(user)
-    if pool.users.size > pool.limit { @overdraft += @shapes[need.shape].studs() }
+    if pool.is_overdrawn() { @overdraft += @shapes[need.shape].studs() }
   }
 }
 
 pub fn Supply.put_back(edit self, need: Need, user: Int) {
   for index in [@color_pool(need), @shape_pool(need)] {
     edit pool = @pools[index else continue]
-    if pool.users.size > pool.limit { @overdraft -= @shapes[need.shape].studs() }
+    if pool.is_overdrawn() { @overdraft -= @shapes[need.shape].studs() }
     pool.users.swap_remove(user)
   }
 }
+
+pub fn Supply.overdrawn_pools(self) -> List<Int> {
+  var found = List<Int>()
+  for index, pool in @pools {
+    if pool.is_overdrawn() { found.push(index) }
+  }
+
+  found
+}
+
+// One of the pool's users at random, or none if the pool isn't overdrawn.
+pub fn Supply.excess_user(self, index: Int, edit rng: Rng) -> Int? {
+  pool = @pools[index]
+  if pool.is_overdrawn() { pool.users.key_at(rng.below(pool.users.size)) } else { none }
+}
+
+pub fn Supply.raise_price(edit self, index: Int) { @pools[index].price += price_step }
