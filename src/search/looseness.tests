@@ -1,0 +1,30 @@
+import random
+import ../sections
+import ../stock
+import ./fixtures { covered }
+import ./paint
+
+const box = "999 1x1 red\n999 1x2 red\n999 1x1 blue"
+
+test "measuring every piece agrees with the proved sections" (seed: u16) {
+  var rng = random.new(seed), layers = "R"
+  for cube in 1..48 {
+    if cube % 4 == 0 {
+      layers.add(if cube % 12 == 0 { "/" } else { " " })
+    }
+
+    layers.push("RRRB."[rng.below(5)])
+  }
+
+  (grid, layout) = covered(layers, box)
+  groups = sections.split(paint.bricks_of(layout, grid, stock.parse(box)))
+  expect measure(layout, grid, layout.pieces.filter_map(piece => piece)).looseness
+    == groups[1..].sum(section => section.cube_count() + section_weight)
+}
+
+test "a loose post is measured without walking the long wall beside it" {
+  row = "B" + "R".repeat(400)
+  (grid, layout) = covered("{row}/{row}", box)
+  found = measure(layout, grid, layout.pieces[..2].filter_map(piece => piece))
+  expect found.looseness == 2 + section_weight and found.pieces_visited < 10
+}
