@@ -2,6 +2,7 @@
 import random
 import ./brick { Brick }
 import ./model { Model }
+import ./search/attach { attach_sections }
 import ./search/balance { balance }
 import ./search/cover
 import ./search/grid { Grid }
@@ -44,7 +45,10 @@ fn search(model: Model, stock: Stock, seed: Int, effort: Effort) -> List<Brick> 
   var layout = Layout(grid, Supply(stock, grid)), rng = random.new(seed)
   cover.cover_layers(edit layout, grid, edit rng)
   var state = Search { layout, rng }
-  balance(edit state, grid, effort * (base_work + work_per_cube * grid.cubes.size))
+  work = effort * (base_work + work_per_cube * grid.cubes.size)
+  balance(edit state, grid, work)
+  if state.layout.supply.overdraft == 0 { attach_sections(edit state, grid, work) }
+
   paint.bricks_of(state.layout, grid, stock)
 }
 

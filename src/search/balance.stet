@@ -23,7 +23,7 @@ fn relieve(edit search: Search, grid: Grid, pool: Int) -> Bool {
 
     // Some moves are made anywhere, since that may free a brick that can stand in for this one.
     cube = if search.rng.below(4) == 0 { search.rng.below(grid.cubes.size) } else { user }
-    if search.try_move(grid, cube, cube, detour_cost) < -2 * detour_cost { has_gained = true }
+    if search.try_move(grid, cube) < -2 * detour_cost { has_gained = true }
   }
 
   has_gained

@@ -12,6 +12,11 @@ pub fn Change.undo(self, edit layout: Layout, grid: Grid) {
   for piece in @lifted { layout.lay(grid, piece) }
 }
 
+pub fn Change.redo(self, edit layout: Layout, grid: Grid) {
+  for piece in @lifted { layout.lift(grid, piece) }
+  for piece in @laid { layout.lay(grid, piece) }
+}
+
 const placing_tries = 30
 const most_widening_tries = 8
 const most_noise = 4.0

@@ -2,19 +2,71 @@
 import random { Rng }
 import ./grid { Grid }
 import ./layout { Layout }
-import ./rework { rework }
+import ./looseness { measure }
+import ./rework { Change, rework }
 
-pub data Search { layout: Layout, rng: Rng, work_done: Int = 0 }
+// Moves that stand or fall together, and how much looser they've made the layout.
+pub data Trial { changes: List<Change> = [], loosening: Int = 0 }
+
+pub data Search { layout: Layout, rng: Rng, work_done: Int = 0, trial: Trial? = none }
 
 // A move that adds a few bricks is often on the way to a better one.
 pub const detour_cost = 40
 
-// Reworks the layer around two cubes, and keeps the result unless it costs more than `tolerance`.
+// Attaching a section is worth an overdraft, which the trial then has to repay.
+const looseness_cost = 1000
+
+// Visiting this many pieces takes about as long as a move.
+const visits_per_move = 10
+
+// Reworks the layer around a cube, and keeps the result unless it costs more than a detour.
 // Returns how much the cost went up.
-pub fn Search.try_move(edit self, grid: Grid, first: Int, last: Int, tolerance: Int) -> Int {
-  @work_done += 1
-  change = rework(edit @layout, grid, first, last, edit @rng) else return 0
-  if change.cost <= tolerance { return change.cost }
+pub fn Search.try_move(edit self, grid: Grid, cube: Int) -> Int {
+  change = @rework(grid, cube, cube) else return 0
+  if change.cost <= detour_cost { return @weigh(grid, change) }
   change.undo(edit @layout, grid)
   0
+}
+
+pub fn Search.rework(edit self, grid: Grid, first: Int, last: Int) -> Change? {
+  @work_done += 1
+  rework(edit @layout, grid, first, last, edit @rng)
+}
+
+// In a trial, adds looseness to the cost of the latest change, and then records it or undoes it.
+// Returns how much the cost went up.
+pub fn Search.weigh(edit self, grid: Grid, take change: Change) -> Int {
+  if @trial is none { return change.cost }
+  loosening = @loosening_by(grid, change)
+  cost = change.cost + loosening * looseness_cost
+  if cost <= detour_cost and edit @trial is some(trial) {
+    trial.changes.push(change)
+    trial.loosening += loosening
+    return cost
+  }
+
+  change.undo(edit @layout, grid)
+  0
+}
+
+// How much looser the latest change made the layout.
+pub fn Search.loosening_by(edit self, grid: Grid, change: Change) -> Int {
+  change.undo(edit @layout, grid)
+  before = measure(@layout, grid, change.lifted)
+  change.redo(edit @layout, grid)
+  after = measure(@layout, grid, change.laid)
+  @work_done += (before.pieces_visited + after.pieces_visited) / visits_per_move
+  after.looseness - before.looseness
+}
+
+// Runs the moves, and takes them all back if they leave the stock overdrawn or the layout looser.
+// Returns whether it ended up less loose.
+pub fn Search.run_trial(edit self, grid: Grid, moves: fn(edit Search)) -> Bool {
+  @trial = Trial {}
+  moves(edit self)
+  trial = @trial.take() else panic("trials aren't nested")
+  @layout.supply.reset_prices()
+  if @layout.supply.overdraft == 0 and trial.loosening <= 0 { return trial.loosening < 0 }
+  for change in reverse trial.changes { change.undo(edit @layout, grid) }
+  false
 }

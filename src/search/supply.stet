@@ -17,6 +17,7 @@ pub type Supply {
   pub readonly shapes: List<Shape>,
   pools_per_shape: Int,
   pools: List<Pool>,
+  markups: Map<Int, Int> = Map(),   // how far each pool's price has been raised
   pub readonly overdraft: Int = 0,  // in studs, added up over the pools
 }
 
@@ -90,4 +91,12 @@ pub fn Supply.excess_user(self, index: Int, edit rng: Rng) -> Int? {
   if pool.is_overdrawn() { pool.users.key_at(rng.below(pool.users.size)) } else { none }
 }
 
-pub fn Supply.raise_price(edit self, index: Int) { @pools[index].price += price_step }
+pub fn Supply.raise_price(edit self, index: Int) {
+  @pools[index].price += price_step
+  @markups.get_or_insert(index, 0) += price_step
+}
+
+pub fn Supply.reset_prices(edit self) {
+  for index, markup in @markups { @pools[index].price -= markup }
+  @markups.clear()
+}

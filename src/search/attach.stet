@@ -1,0 +1,95 @@
+// Finds the sections that aren't attached, and retries the layers around them.
+import graph { UnionFind }
+import ./balance { balance }
+import ./grid { Grid }
+import ./layout { Layout }
+import ./state { Search }
+
+// Two cubes side by side, in different sections, that one brick could cover. Stacked cubes are
+// always attached, so the only way to join two sections is to cover a seam.
+data Seam { first: Int, last: Int }
+
+// Surveying this many cubes takes about as long as a move.
+const cubes_per_move = 40
+const moves_per_trial = 4
+
+// Each round that gains nothing lets the next spend longer on repaying what a join borrows.
+const repayment_step = 20
+
+// Needs a layout that's within the stock, and keeps it so.
+pub fn attach_sections(edit search: Search, grid: Grid, work: Int) {
+  limit = search.work_done + work
+  survey_work = grid.cubes.size.ceil_div(cubes_per_move)
+  var repayment_work = 0
+  while search.work_done < limit {
+    var sections = survey(search.layout, grid)
+    var seams = seams_between(sections.labels(grid.cubes.size), grid)
+    if seams.is_empty() { return }
+    search.work_done += survey_work
+    search.rng.shuffle(edit seams)
+
+    // A large model with few seams goes over them several times, so that its survey pays off.
+    var has_gained = false
+    for turn in 0..max(seams.size, survey_work / (10 * moves_per_trial)) {
+      if search.work_done >= limit { return }
+      seam = seams[turn % seams.size]
+      if sections.find(seam.first) == sections.find(seam.last) { continue }
+      if search.run_trial(grid, (edit tried) => retry(edit tried, grid, seam, repayment_work)) {
+        _ = sections.union(seam.first, seam.last)
+        has_gained = true
+      }
+    }
+
+    if not has_gained { repayment_work += repayment_step }
+  }
+}
+
+fn survey(layout: Layout, grid: Grid) -> UnionFind {
+  var sections = UnionFind()
+  for index, cube in grid.cubes {
+    if layout.owners[index] is some(corner) { _ = sections.union(index, corner) }
+    if cube.below is some(below) { _ = sections.union(index, below) }
+  }
+
+  sections
+}
+
+fn seams_between(labels: [Size], grid: Grid) -> List<Seam> {
+  var seams = List<Seam>()
+  for first, cube in grid.cubes {
+    for neighbor in [cube.east, cube.south] {
+      last = neighbor else continue
+      if labels[first] != labels[last] and grid.can_share(first, last) {
+        seams.push(Seam { first, last })
+      }
+    }
+  }
+
+  seams
+}
+
+fn retry(edit search: Search, grid: Grid, seam: Seam, repayment_work: Int) {
+  for _ in 0..moves_per_trial {
+    if search.rework(grid, seam.first, seam.last) is some(change) { _ = search.weigh(grid, change) }
+    if search.trial is some(trial) and trial.loosening < 0 { break }
+
+    // Covering the seam may cut something else off, until the bricks nearby have changed too.
+    _ = search.try_move(grid, wander(edit search, grid, seam.first))
+  }
+
+  balance(edit search, grid, repayment_work)
+}
+
+const wandering_steps = 8
+
+// A random cube near this one, in its own layer or those around it.
+fn wander(edit search: Search, grid: Grid, start: Int) -> Int {
+  var at = start
+  for _ in 0..wandering_steps {
+    cube = grid.cubes[at]
+    ways = [cube.west, cube.east, cube.north, cube.south, cube.below, cube.above]
+    at = ways[search.rng.below(ways.size)] else at
+  }
+
+  at
+}

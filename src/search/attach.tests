@@ -1,0 +1,36 @@
+import random
+import ./fixtures { covered }
+
+fn section_count(layout: Layout, grid: Grid) -> Int {
+  Set.of(survey(layout, grid).labels(grid.cubes.size)).size
+}
+
+// The number of sections before and after the retries.
+fn retried(layers: Str, box: Str) -> (Int, Int) {
+  (grid, layout) = covered(layers, box)
+  expect layout.supply.overdraft == 0
+  before = section_count(layout, grid)
+  var search = Search { layout, rng: random.new(1) }
+  attach_sections(edit search, grid, 5000)
+  expect search.layout.supply.overdraft == 0
+  (before, section_count(search.layout, grid))
+}
+
+test "an overhang that the first pass left in the air is attached" {
+  expect retried("RRRR/RRRRR", "9 1x4 red\n9 1x1 red") == (2, 1)
+}
+
+test "a join borrows the brick that it needs from another layer" {
+  expect retried("RR/BB/RRR", "1 1x2 red\n3 1x1 red\n1 1x2 blue") == (2, 1)
+}
+
+test "a join that the stock can't pay for is taken back" {
+  expect retried("RRRR/RRRR", "2 1x2 red\n4 1x1 red") == (2, 2)
+}
+
+test "a floating part has no seam, so no work is spent on it" {
+  (grid, layout) = covered("RR/./RR", "2 1x2 red")
+  var search = Search { layout, rng: random.new(1) }
+  attach_sections(edit search, grid, 5000)
+  expect search.work_done == 0
+}
