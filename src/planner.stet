@@ -8,6 +8,7 @@ import ./search/cover
 import ./search/grid { Grid }
 import ./search/layout { Layout }
 import ./search/paint
+import ./search/polish { polish }
 import ./search/state { Search }
 import ./search/supply { Supply }
 import ./shortage { Shortage }
@@ -24,6 +25,8 @@ pub type Effort = Int where 1 <= it <= 1_000_000
 // Work is counted in moves and not in time, so that the same input always gives the same plan.
 const base_work = 300_000
 const work_per_cube = 10
+const base_polish = 5_000
+const polish_per_cube = 5
 
 pub fn plan(model: Model, stock: Stock, seed: Int = 1, effort: Effort = 1) -> List<Brick> {
   claim if succeeds { validity.fill_exactly(result, model) }
@@ -47,7 +50,10 @@ fn search(model: Model, stock: Stock, seed: Int, effort: Effort) -> List<Brick> 
   var state = Search { layout, rng }
   work = effort * (base_work + work_per_cube * grid.cubes.size)
   balance(edit state, grid, work)
-  if state.layout.supply.overdraft == 0 { attach_sections(edit state, grid, work) }
+  if state.layout.supply.overdraft == 0 {
+    attach_sections(edit state, grid, work)
+    polish(edit state, grid, effort * (base_polish + polish_per_cube * grid.cubes.size))
+  }
 
   paint.bricks_of(state.layout, grid, stock)
 }

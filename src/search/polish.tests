@@ -1,0 +1,22 @@
+import random
+import ./attach { attach_sections }
+import ./fixtures { covered, piece_sizes }
+
+test "a scrambled wall is brought back to a running bond" {
+  (grid, layout) = covered("RRRRRRRR/RRRRRRRR", "16 1x4 red\n16 1x2 red\n16 1x1 red")
+  var search = Search { layout, rng: random.new(1) }
+  for cube in 0..16 { _ = search.rework(grid, cube, cube) }
+  expect piece_sizes(search.layout).size > 5
+  polish(edit search, grid, 5000)
+  expect piece_sizes(search.layout).sorted() == [2, 2, 4, 4, 4]
+}
+
+test "a brick isn't saved by leaving an overhang in the air" {
+  (grid, layout) = covered(".RRRRR/RRRRRRR", "1 1x5 red\n1 1x6 red\n9 1x2 red\n9 1x1 red")
+  expect piece_sizes(layout) == [5, 6, 1]
+  var search = Search { layout, rng: random.new(1) }
+  attach_sections(edit search, grid, 2000)
+  polish(edit search, grid, 2000)
+  expect search.layout.owners[5] == search.layout.owners[6]
+  expect search.layout.owners[10] == search.layout.owners[11]
+}
