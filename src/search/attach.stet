@@ -3,6 +3,7 @@ import graph { UnionFind }
 import ./balance { balance }
 import ./grid { Grid }
 import ./layout { Layout }
+import ./looseness { total_looseness }
 import ./state { Search }
 
 // Two cubes side by side, in different sections, that one brick could cover. Stacked cubes are
@@ -11,19 +12,50 @@ data Seam { first: Int, last: Int }
 
 // Surveying this many cubes takes about as long as a move.
 const cubes_per_move = 40
+
+// Saving the layout and comparing with it takes about as long as this many surveys.
+const surveys_per_gamble = 10
+
 const moves_per_trial = 4
 
 // Each round that gains nothing lets the next spend longer on repaying what a join borrows.
 const repayment_step = 20
 
+// Half of the work is kept for this many gambles.
+const gambles = 100
+
 // Needs a layout that's within the stock, and keeps it so.
 pub fn attach_sections(edit search: Search, grid: Grid, work: Int) {
+  limit = search.work_done + work
+  retry_seams(edit search, grid, work / 2)
+  while search.work_done < limit {
+    seams = seams_between(survey(search.layout, grid), grid)
+    seam = search.rng.choice(seams) else return
+    gamble(edit search, grid, seam, work / 2 / gambles)
+  }
+}
+
+// Covers a seam whatever that cuts off, in the hope that what's cut off can be attached elsewhere.
+fn gamble(edit search: Search, grid: Grid, seam: Seam, work: Int) {
+  saved = copy search.layout
+  search.work_done += grid.cubes.size.ceil_div(cubes_per_move) * surveys_per_gamble
+  _ = search.rework(grid, seam.first, seam.last) else return
+  balance(edit search, grid, work)
+  if search.layout.supply.overdraft == 0 {
+    retry_seams(edit search, grid, work)
+    if total_looseness(search.layout, grid) <= total_looseness(saved, grid) { return }
+  }
+
+  search.layout = saved
+}
+
+fn retry_seams(edit search: Search, grid: Grid, work: Int) {
   limit = search.work_done + work
   survey_work = grid.cubes.size.ceil_div(cubes_per_move)
   var repayment_work = 0
   while search.work_done < limit {
     var sections = survey(search.layout, grid)
-    var seams = seams_between(sections.labels(grid.cubes.size), grid)
+    var seams = seams_between(sections, grid)
     if seams.is_empty() { return }
     search.work_done += survey_work
     search.rng.shuffle(edit seams)
@@ -54,7 +86,8 @@ fn survey(layout: Layout, grid: Grid) -> UnionFind {
   sections
 }
 
-fn seams_between(labels: [Size], grid: Grid) -> List<Seam> {
+fn seams_between(sections: UnionFind, grid: Grid) -> List<Seam> {
+  labels = sections.labels(grid.cubes.size)
   var seams = List<Seam>()
   for first, cube in grid.cubes {
     for neighbor in [cube.east, cube.south] {

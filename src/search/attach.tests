@@ -1,5 +1,9 @@
 import random
+import ../samples { model_of }
+import ../stock
 import ./fixtures { covered }
+import ./layout { Piece }
+import ./supply { Need, Supply }
 
 fn section_count(layout: Layout, grid: Grid) -> Int {
   Set.of(survey(layout, grid).labels(grid.cubes.size)).size
@@ -33,4 +37,22 @@ test "a floating part has no seam, so no work is spent on it" {
   var search = Search { layout, rng: random.new(1) }
   attach_sections(edit search, grid, 5000)
   expect search.work_done == 0
+}
+
+// Two posts are tied only at the top, by a brick that takes the stud which an overhang needs.
+// They could be tied at the bottom instead, but no seam shows that until they've come apart.
+test "a gamble cuts a section off in order to attach it somewhere far away" {
+  grid = Grid(model_of("RR/" + "RB/".repeat(12) + "RR R"))
+  var layout = Layout(grid, Supply(stock.parse("9 1x2 red\n99 1x1 red\n99 1x1 blue"), grid))
+  layout.lay(grid, Piece { corner: 26, rows: 1, columns: 2, need: Need { shape: 1, color: 0 } })
+  for corner, cube in grid.cubes {
+    single = Piece { corner, rows: 1, columns: 1, need: Need { shape: 0, color: cube.color } }
+    if layout.owners[corner] is none { layout.lay(grid, single) }
+  }
+
+  var search = Search { layout, rng: random.new(1) }
+  retry_seams(edit search, grid, 5000)
+  expect section_count(search.layout, grid) == 2
+  attach_sections(edit search, grid, 5000)
+  expect section_count(search.layout, grid) == 1
 }

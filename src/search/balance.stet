@@ -13,6 +13,8 @@ pub fn balance(edit search: Search, grid: Grid, work: Int) {
       if not relieve(edit search, grid, pool) { search.layout.supply.raise_price(pool) }
     }
   }
+
+  search.layout.supply.reset_prices()
 }
 
 // Returns whether any move was a clear gain.

@@ -53,6 +53,10 @@ pub fn measure(layout: Layout, grid: Grid, pieces: [Piece]) -> Measurement {
   Measurement { looseness: finished_weight - heaviest, pieces_visited: reached_from.size }
 }
 
+pub fn total_looseness(layout: Layout, grid: Grid) -> Int {
+  measure(layout, grid, layout.pieces.filter_map(piece => piece)).looseness
+}
+
 // Visits a piece once for each stud that attaches it to this one.
 fn each_attached(layout: Layout, grid: Grid, piece: Piece, visit: fn(Piece)) {
   piece.each_cube(grid, cube => {

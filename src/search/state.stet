@@ -65,7 +65,6 @@ pub fn Search.run_trial(edit self, grid: Grid, moves: fn(edit Search)) -> Bool {
   @trial = Trial {}
   moves(edit self)
   trial = @trial.take() else panic("trials aren't nested")
-  @layout.supply.reset_prices()
   if @layout.supply.overdraft == 0 and trial.loosening <= 0 { return trial.loosening < 0 }
   for change in reverse trial.changes { change.undo(edit @layout, grid) }
   false
