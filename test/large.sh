@@ -1,0 +1,34 @@
+#!/bin/sh
+# Plans the example, and then a ball of 113,000 cubes whose core has to come from gray bricks.
+set -eu
+
+examples=$(dirname "$0")/../examples
+"$PROGRAM" "$examples/duck.model" "$examples/box.stock" > plan
+grep -qx 'Loose sections: none' plan
+
+awk 'BEGIN {
+  print "R = red\nW = white"
+  for (z = -29.5; z < 30; z++) {
+    print "---"
+    for (y = -29.5; y < 30; y++) {
+      row = ""
+      for (x = -29.5; x < 30; x++) row = row (x*x + y*y + z*z > 900 ? "." : x*y > 0 ? "R" : "W")
+      print row
+    }
+  }
+}' > model
+
+for size in 1x1 1x2 1x3 1x4 2x2 2x3 2x4; do
+  printf '600 %s red\n600 %s white\n4000 %s gray\n' $size $size $size
+done > stock
+
+"$PROGRAM" model stock > plan
+grep -qx 'Loose sections: none' plan
+
+cubes=$(grep -v = model | tr -cd RW | wc -c)
+studs=$(awk '/^Bricks used/ { listing = 1 }
+  listing && split($3, sides, "x") == 2 { total += $1 * sides[1] * sides[2] }
+  END { print total }' plan)
+[ "$studs" -eq "$cubes" ] || { echo "$studs studs are listed for $cubes cubes"; exit 1; }
+
+"$PROGRAM" model stock | cmp - plan
