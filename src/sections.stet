@@ -26,11 +26,6 @@ pub spec fn are_chained(bricks: [Brick], from: Int, to: Int) -> Bool {
   any chain: Chain { is_chain(bricks, from, to, chain.length) }
 }
 
-proof fn chained_by(bricks: [Brick], from: Int, to: Int, chain: Chain) {
-  require is_chain(bricks, from, to, chain.length)
-  claim are_chained(bricks, from, to)
-}
-
 // Attached bricks have the same leader, and a chain leads to each brick from its leader. So two
 // bricks have the same leader exactly when they hold together.
 pub spec fn are_leaders(leaders: [Int], bricks: [Brick]) -> Bool {
@@ -97,14 +92,12 @@ fn leaders_of(bricks: [Brick]) -> List<Int> {
     var pending: List<Int> = [leader]
     while not pending.is_empty() {
       invariant is_search_state(bricks, leaders, lengths, pending)
-      invariant every i in 0..=leader { leaders[i] != unreached }
       invariant every i in pending { 0 <= i < bricks.size and leaders[i] == leader }
 
       current = pending.remove(pending.size - 1)
       neighbors = attached_to(bricks[current], bricks, covered)
       for at, next in neighbors {
         invariant is_search_state(bricks, leaders, lengths, pending + [current])
-        invariant every i in 0..=leader { leaders[i] != unreached }
         invariant every i in pending { 0 <= i < bricks.size and leaders[i] == leader }
         invariant leaders[current] == leader and every i in neighbors[..at] { leaders[i] == leader }
 
@@ -117,9 +110,7 @@ fn leaders_of(bricks: [Brick]) -> List<Int> {
     }
   }
 
-  prove every i in 0..bricks.size { are_chained(bricks, leaders[i], i) } by {
-    chained_by(bricks, leaders[i], i, Chain { length: lengths[i] })
-  }
+  prove every i in 0..bricks.size { are_chained(bricks, leaders[i], i) }
 
   leaders
 }
