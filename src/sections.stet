@@ -2,6 +2,8 @@
 import ./brick { Brick, are_owners, covers, owners }
 import ./model { Spot }
 
+part proofs/sections
+
 // Two bricks are attached if they overlap in adjacent layers. Lying side by side doesn't count.
 pub spec fn are_attached(a: Brick, b: Brick) -> Bool {
   (a.corner.layer - b.corner.layer).abs() == 1
@@ -26,8 +28,7 @@ pub spec fn are_chained(bricks: [Brick], from: Int, to: Int) -> Bool {
   any chain: Chain { is_chain(bricks, from, to, chain.length) }
 }
 
-// Attached bricks have the same leader, and a chain leads to each brick from its leader. So two
-// bricks have the same leader exactly when they hold together.
+// Attached bricks have the same leader, and a chain leads to each brick from its leader.
 pub spec fn are_leaders(leaders: [Int], bricks: [Brick]) -> Bool {
   leaders.size == bricks.size and every i in 0..bricks.size {
     are_chained(bricks, leaders[i], i) and every j in 0..bricks.size {
@@ -78,6 +79,9 @@ const unreached = -1
 // For each brick, the index of the one that stands for its section.
 fn leaders_of(bricks: [Brick]) -> List<Int> {
   claim are_leaders(result, bricks)
+  claim every i in 0..bricks.size {
+    every j in 0..bricks.size { (result[i] == result[j]) == are_chained(bricks, i, j) }
+  }
 
   covered = owners(bricks) else panic("a plan's bricks don't collide")
   var leaders = List.filled(bricks.size, unreached)
@@ -111,6 +115,7 @@ fn leaders_of(bricks: [Brick]) -> List<Int> {
   }
 
   prove every i in 0..bricks.size { are_chained(bricks, leaders[i], i) }
+  proof leaders_match_chains(leaders, bricks)
 
   leaders
 }

@@ -1,0 +1,91 @@
+// Lemmas about chains of attached bricks.
+part of sections
+
+proof fn leaders_match_chains(leaders: [Int], bricks: [Brick]) {
+  require are_leaders(leaders, bricks)
+  claim every i in 0..bricks.size {
+    every j in 0..bricks.size { (leaders[i] == leaders[j]) == are_chained(bricks, i, j) }
+  }
+
+  prove every i in 0..bricks.size {
+    every j in 0..bricks.size { (leaders[i] == leaders[j]) == are_chained(bricks, i, j) }
+  } by {
+    leader_matches_chain(leaders, bricks, i, j)
+  }
+}
+
+proof fn leader_matches_chain(leaders: [Int], bricks: [Brick], i: Int, j: Int) {
+  require are_leaders(leaders, bricks), 0 <= i < bricks.size, 0 <= j < bricks.size
+  claim (leaders[i] == leaders[j]) == are_chained(bricks, i, j)
+
+  prove every chain: Chain {
+    if is_chain(bricks, i, j, chain.length) { leaders[i] == leaders[j] }
+  } by {
+    chain_keeps_leader(leaders, bricks, i, j, chain.length)
+  }
+
+  prove every out: Chain {
+    every back: Chain {
+      if is_chain(bricks, leaders[i], j, out.length)
+          and is_chain(bricks, leaders[i], i, back.length) {
+        are_chained(bricks, i, j)
+      }
+    }
+  } by {
+    chains_join(bricks, leaders[i], i, j, back.length, out.length)
+  }
+}
+
+proof fn chain_keeps_leader(leaders: [Int], bricks: [Brick], from: Int, to: Int, length: Int) {
+  require are_leaders(leaders, bricks), 0 <= from < bricks.size
+  require is_chain(bricks, from, to, length)
+  decreases length
+  claim leaders[from] == leaders[to]
+
+  if length > 0 {
+    prove every last in 0..bricks.size {
+      if is_chain(bricks, from, last, length - 1) { leaders[from] == leaders[last] }
+    } by {
+      chain_keeps_leader(leaders, bricks, from, last, length - 1)
+    }
+  }
+}
+
+// Two chains from one brick make a chain between their ends.
+proof fn chains_join(bricks: [Brick], hub: Int, a: Int, b: Int, to_a: Int, to_b: Int) {
+  require is_chain(bricks, hub, a, to_a), is_chain(bricks, hub, b, to_b)
+  decreases to_a
+  claim is_chain(bricks, a, b, max(to_a, 0) + max(to_b, 0))
+  claim are_chained(bricks, a, b)
+
+  if to_a > 0 {
+    prove every last in 0..bricks.size {
+      if are_attached(bricks[last], bricks[a]) and is_chain(bricks, hub, last, to_a - 1) {
+        is_chain(bricks, a, b, to_a + max(to_b, 0))
+      }
+    } by {
+      chains_join(bricks, hub, last, b, to_a - 1, to_b)
+      chain_starts_earlier(bricks, a, last, b, to_a - 1 + max(to_b, 0))
+    }
+  }
+
+  spec whole = Chain { length: max(to_a, 0) + max(to_b, 0) }
+  prove is_chain(bricks, a, b, whole.length)
+}
+
+proof fn chain_starts_earlier(bricks: [Brick], first: Int, from: Int, to: Int, length: Int) {
+  require 0 <= first < bricks.size, 0 <= from < bricks.size, length >= 0
+  require are_attached(bricks[first], bricks[from]), is_chain(bricks, from, to, length)
+  decreases length
+  claim is_chain(bricks, first, to, length + 1)
+
+  if length > 0 {
+    prove every last in 0..bricks.size {
+      if is_chain(bricks, from, last, length - 1) { is_chain(bricks, first, last, length) }
+    } by {
+      chain_starts_earlier(bricks, first, from, last, length - 1)
+    }
+  } else {
+    prove is_chain(bricks, first, first, 0)
+  }
+}
