@@ -89,7 +89,7 @@ fn loose_sections(loose: [Section]) -> Text {
   if loose.is_empty() { return "Loose sections: none" }
   var text = "Loose sections: {loose.size}\n"
   for section in loose {
-    start = section.bricks[0].corner
+    start = section.start()
     size = "{section.bricks.size.with_noun("brick")} ({section.cube_count().with_noun("cube")})"
     text.add(
       "  {size} from layer {start.layer + 1}, row {start.row + 1}, column {start.column + 1}\n"

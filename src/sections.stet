@@ -1,5 +1,5 @@
 // Finds the groups of bricks that hold together.
-import ./brick { Brick, are_owners, covers, owners }
+import ./brick { Brick, are_owners, covers, never_collide, owners }
 import ./model { Spot }
 
 part proofs/sections
@@ -78,7 +78,7 @@ const unreached = -1
 
 // For each brick, the index of the one that stands for its section.
 fn leaders_of(bricks: [Brick]) -> List<Int> {
-  claim are_leaders(result, bricks)
+  claim never_collide(bricks) and are_leaders(result, bricks)
   claim every i in 0..bricks.size {
     every j in 0..bricks.size { (result[i] == result[j]) == are_chained(bricks, i, j) }
   }
@@ -134,19 +134,102 @@ spec fn is_search_state(bricks: [Brick], leaders: [Int], lengths: [Int], pending
   }
 }
 
-pub data Section { bricks: List<Brick> }
+pub data Section { bricks: List<Brick> } where bricks.size > 0
 
-pub fn Section.cube_count(self) -> Int { @bricks.sum(brick => brick.rows * brick.columns) }
+pub fn Section.cube_count(self) -> Int {
+  claim result == cubes_in(self)
 
-// Splits the bricks into sections, the one with the most cubes first. All but that one are loose.
-// Sections of the same size are in the order of their first bricks.
+  @bricks.sum(brick => brick.rows * brick.columns)
+}
+
+pub spec fn cubes_in(section: Section) -> Int {
+  section.bricks.sum(brick => brick.rows * brick.columns)
+}
+
+// The section's first cube, in order of layer, row and column.
+pub fn Section.start(self) -> Spot {
+  claim starts_at(self, result)
+
+  @bricks.map(brick => brick.corner).min() else panic("a section has a brick")
+}
+
+pub spec fn starts_at(section: Section, start: Spot) -> Bool {
+  (any brick in section.bricks { brick.corner == start })
+    and every brick in section.bricks { start <= brick.corner }
+}
+
+// The sections have each of the bricks once, and no others.
+pub spec fn share_out(sections: [Section], bricks: [Brick]) -> Bool {
+  every brick: Brick {
+    sections.sum(section => section.bricks.count_of(brick)) == bricks.count_of(brick)
+  }
+}
+
+// A brick's section has just the bricks that a chain joins to it.
+pub spec fn follows_chains(section: Section, bricks: [Brick]) -> Bool {
+  every i in 0..bricks.size {
+    every j in 0..bricks.size {
+      if section.bricks.has(bricks[i]) {
+        section.bricks.has(bricks[j]) == are_chained(bricks, i, j)
+      }
+    }
+  }
+}
+
+// Larger sections come first, and then those that start earlier.
+pub spec fn are_ranked(sections: [Section]) -> Bool {
+  every j in 0..sections.size {
+    every i in 0..j {
+      cubes_in(sections[i]) > cubes_in(sections[j])
+        or (cubes_in(sections[i]) == cubes_in(sections[j])
+          and sections[i].start() <= sections[j].start())
+    }
+  }
+}
+
+// Splits the bricks into sections. All but the first are loose.
 pub fn split(bricks: [Brick]) -> List<Section> {
-  var by_leader = Map<Int, Section>()
-  for index, leader in leaders_of(bricks) {
-    by_leader.get_or_insert(leader, Section { bricks: [] }).bricks.push(bricks[index])
+  claim share_out(result, bricks)
+  claim every section in result { follows_chains(section, bricks) }
+  claim are_ranked(result)
+
+  var sections = sections_of(bricks)
+  sections.sort_by(section => (-section.cube_count(), section.start()))
+  sections
+}
+
+fn sections_of(bricks: [Brick]) -> List<Section> {
+  claim share_out(result, bricks)
+  claim every section in result { follows_chains(section, bricks) }
+
+  grouped(bricks, leaders_of(bricks)).values().map(group => Section { bricks: group })
+}
+
+fn grouped(bricks: [Brick], leaders: [Int]) -> Map<Int, List<Brick>> {
+  proved require leaders.size == bricks.size and never_collide(bricks)
+  claim every brick: Brick {
+    result.values().sum(group => group.count_of(brick)) == bricks.count_of(brick)
   }
 
-  var sections = by_leader.values()
-  sections.sort_by_int(section => -section.cube_count())
-  sections
+  claim every leader, group in result {
+    group.size > 0 and every i in 0..bricks.size { group.has(bricks[i]) == (leaders[i] == leader) }
+  }
+
+  proof no_brick_repeats(bricks)
+  var groups = Map<Int, List<Brick>>()
+  for index, leader in leaders {
+    invariant every brick: Brick {
+      groups.values().sum(group => group.count_of(brick)) == bricks[..index].count_of(brick)
+    }
+
+    invariant every i in 0..index { groups.has(leaders[i]) }
+    invariant every key, group in groups {
+      group.size > 0
+        and every i in 0..bricks.size { group.has(bricks[i]) == (i < index and leaders[i] == key) }
+    }
+
+    groups.get_or_insert(leader, []).push(bricks[index])
+  }
+
+  groups
 }

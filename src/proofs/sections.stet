@@ -89,3 +89,12 @@ proof fn chain_starts_earlier(bricks: [Brick], first: Int, from: Int, to: Int, l
     prove is_chain(bricks, first, first, 0)
   }
 }
+
+proof fn no_brick_repeats(bricks: [Brick]) {
+  require never_collide(bricks)
+  claim every i in 0..bricks.size {
+    every j in 0..i { bricks[i] != bricks[j] }
+  }
+
+  prove every brick in bricks { covers(brick, brick.corner) }
+}
