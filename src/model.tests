@@ -35,3 +35,10 @@ test "a bent tunnel opens a hollow" {
   expect model.hollows.is_empty()
   expect model.is_visible(at(2, 2, 1))
 }
+
+test "a tunnel opens a hollow on any of the six sides" {
+  (layer, row, column) = each((1, 0, 0), (-1, 0, 0), (0, 1, 0), (0, -1, 0), (0, 0, 1), (0, 0, -1))
+  tunnel = List.filled_by(3, depth => at(2 + depth * layer, 2 + depth * row, 2 + depth * column))
+  expect block_without(5, tunnel).hollows.is_empty()
+  expect block_without(5, tunnel[..2]).hollows == Set.of(tunnel[..2])
+}

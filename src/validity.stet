@@ -1,6 +1,6 @@
 // The three rules that a plan's bricks have to keep, and the check that every plan goes through.
 import ./brick { Brick, covers, never_collide, owners }
-import ./model { Model, Spot, is_enclosed }
+import ./model { Model, Spot, can_be_seen }
 import ./stock { Kind, Stock }
 
 // Every cube is in exactly one brick, and nothing else is in any.
@@ -14,9 +14,7 @@ pub spec fn fill_exactly(bricks: [Brick], model: Model) -> Bool {
 pub spec fn show_right_colors(bricks: [Brick], model: Model) -> Bool {
   every brick in bricks {
     every spot, color in model.cubes {
-      if covers(brick, spot) and brick.color != color {
-        is_enclosed(spot, model.cubes, model.hollows)
-      }
+      if covers(brick, spot) and brick.color != color { not can_be_seen(spot, model.cubes) }
     }
   }
 }
