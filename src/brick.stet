@@ -47,13 +47,20 @@ pub spec fn never_collide(bricks: [Brick]) -> Bool {
 
 // Maps each covered spot to the index of its brick. Returns none if two bricks collide.
 pub fn owners(bricks: [Brick]) -> Map<Spot, Int>? {
-  claim if result is some(found) { are_owners(found, bricks) and never_collide(bricks) }
+  claim (result is not none) == never_collide(bricks)
+  claim if result is some(found) { are_owners(found, bricks) }
 
   var found = Map<Spot, Int>()
   for index, brick in bricks {
     invariant are_owners(found, bricks[..index])
 
     spots = brick.spots()
+    prove every spot in spots {
+      if found.get(spot) is some(other) {
+        0 <= other < index and covers(bricks[other], spot) and covers(bricks[index], spot)
+      }
+    }
+
     if spots.any(spot => found.has(spot)) { return none }
 
     spec before = found

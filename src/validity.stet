@@ -31,10 +31,12 @@ pub spec fn is_of(brick: Brick, kind: Kind) -> Bool {
       or (brick.rows == kind.shape.long and brick.columns == kind.shape.short))
 }
 
+pub spec fn keep_the_rules(bricks: [Brick], model: Model, stock: Stock) -> Bool {
+  fill_exactly(bricks, model) and show_right_colors(bricks, model) and stay_in_stock(bricks, stock)
+}
+
 pub fn are_valid(bricks: [Brick], model: Model, stock: Stock) -> Bool {
-  claim if result { fill_exactly(bricks, model) }
-  claim if result { show_right_colors(bricks, model) }
-  claim if result { stay_in_stock(bricks, stock) }
+  claim result == keep_the_rules(bricks, model, stock)
 
   covered = owners(bricks) else return false
   model.cubes.all((spot, _) => covered.has(spot))
