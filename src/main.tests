@@ -50,6 +50,18 @@ test "a stock that's too small exits with 3, and prints no plan" with scenarios 
   })
 }
 
+test "every shortage gets its own line" with scenarios {
+  with_files("RRRB", "1 1x2 red", () => {
+    stderr = """
+      bricks: the stock is too small: the model has 3 visible red cubes, and there are only bricks for 2
+      bricks: the stock is too small: the model has 1 visible blue cube, and there are only bricks for 0
+      bricks: the stock is too small: the model has 4 cubes, and there are only bricks for 2
+
+      """
+    expect run_command("model stock") == CommandResult { exit_code: 3, stderr }
+  })
+}
+
 test "a search that gives up doesn't blame the stock" with scenarios {
   with_files("RRR", "9 1x2 red", () => {
     stderr = """

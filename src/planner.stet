@@ -11,7 +11,7 @@ import ./search/paint
 import ./search/polish { polish }
 import ./search/state { Search }
 import ./search/supply { Supply }
-import ./shortage { Shortage }
+import ./shortage { Shortage, has_no_plan }
 import ./stock { Kind, Stock }
 import ./validity
 
@@ -32,6 +32,11 @@ pub fn plan(model: Model, stock: Stock, seed: Int = 1, effort: Effort = 1) -> Li
   claim if succeeds { validity.fill_exactly(result, model) }
   claim if succeeds { validity.show_right_colors(result, model) }
   claim if succeeds { validity.stay_in_stock(result, stock) }
+  claim if fails Refusal.too_few_studs(shortages) {
+    has_no_plan(model, stock)
+      and shortages.size > 0
+      and every each in shortages { shortage.is_real(each, model, stock) }
+  }
 
   shortages = shortage.find(model, stock)
   if not shortages.is_empty() { fail Refusal.too_few_studs(shortages) }
@@ -59,6 +64,11 @@ fn search(model: Model, stock: Stock, seed: Int, effort: Effort) -> List<Brick> 
 }
 
 fn missing_from(stock: Stock, bricks: [Brick]) -> Map<Kind, Int> {
+  claim every kind: Kind {
+    (result.get(kind) else 0)
+      == max(bricks.count(brick => validity.is_of(brick, kind)) - stock.count(kind), 0)
+  }
+
   var missing = Map<Kind, Int>()
   for kind, used in validity.tally(bricks) {
     if used > stock.count(kind) { missing[kind] = used - stock.count(kind) }
