@@ -5,9 +5,33 @@ import ./drawing
 import ./planner { Refusal }
 import ./report
 import ./sections
-import ./shortage { Shortage }
+import ./shortage { Shortage, has_no_plan, is_real }
 import ./stock
 import ./syntax { Mistake }
+import ./validity
+
+// The report is only given the sections of a plan that keeps the rules.
+claim before report.write(groups, palette, box) {
+  any drawing.parse(_) returned drawn {
+    any stock.parse(_) returned held {
+      any planner.plan(_, _, _, _) returned bricks {
+        identical(palette, drawn.palette)
+          and identical(box, held)
+          and validity.keep_the_rules(bricks, drawn.model, held)
+          and sections.are_sections(groups, bricks)
+      }
+    }
+  }
+}
+
+// The stock is only called too small if no plan keeps the rules.
+claim before describe(lack) {
+  any drawing.parse(_) returned drawn {
+    any stock.parse(_) returned held {
+      has_no_plan(drawn.model, held) and is_real(lack, drawn.model, held)
+    }
+  }
+}
 
 // Plans how to build a model of colored cubes from a stock of bricks, with staggered joints.
 data Options {
@@ -55,6 +79,20 @@ fn describe(shortage: Shortage) -> Text {
 }
 
 fn run(options: Options) -> Outcome {
+  claim before planner.plan(_, _, seed, effort) {
+    seed == options.seed and effort == options.effort
+  }
+
+  claim if succeeds {
+    any planner.plan(_, _, _, _) returned bricks {
+      (result == :holds_together) == sections.hold_together(bricks)
+    }
+  }
+
+  claim if succeeds {
+    any report.write(_, _, _) returned text { io.printed() == text.bytes }
+  }
+
   drawn = load(options.model, drawing.parse)
   box = load(options.stock, stock.parse)
   bricks = planner.plan(drawn.model, box, options.seed, options.effort) catch refusal {

@@ -187,19 +187,38 @@ pub spec fn are_ranked(sections: [Section]) -> Bool {
   }
 }
 
+pub spec fn are_sections(sections: [Section], bricks: [Brick]) -> Bool {
+  share_out(sections, bricks)
+    and (every section in sections { follows_chains(section, bricks) })
+    and are_ranked(sections)
+}
+
+pub spec fn hold_together(bricks: [Brick]) -> Bool {
+  every i in 0..bricks.size {
+    every j in 0..bricks.size { are_chained(bricks, i, j) }
+  }
+}
+
 // Splits the bricks into sections. All but the first are loose.
 pub fn split(bricks: [Brick]) -> List<Section> {
-  claim share_out(result, bricks)
-  claim every section in result { follows_chains(section, bricks) }
-  claim are_ranked(result)
+  claim are_sections(result, bricks)
+  claim (result.size <= 1) == hold_together(bricks)
 
   var sections = sections_of(bricks)
   sections.sort_by(section => (-section.cube_count(), section.start()))
+  prove if sections.size <= 1 { hold_together(bricks) } by {
+    one_section_holds_together(sections, bricks)
+  }
+
+  prove if sections.size > 1 { not hold_together(bricks) } by {
+    two_sections_come_apart(sections, bricks)
+  }
+
   sections
 }
 
 fn sections_of(bricks: [Brick]) -> List<Section> {
-  claim share_out(result, bricks)
+  claim never_collide(bricks) and share_out(result, bricks)
   claim every section in result { follows_chains(section, bricks) }
 
   grouped(bricks, leaders_of(bricks)).values().map(group => Section { bricks: group })

@@ -98,3 +98,40 @@ proof fn no_brick_repeats(bricks: [Brick]) {
 
   prove every brick in bricks { covers(brick, brick.corner) }
 }
+
+proof fn one_section_holds_together(sections: [Section], bricks: [Brick]) {
+  require are_sections(sections, bricks), sections.size <= 1
+  claim hold_together(bricks)
+
+  prove every brick in bricks { sections.size == 1 and sections[0].bricks.has(brick) } by {
+    prove bricks.count_of(brick) > 0
+    prove sections.sum(section => section.bricks.count_of(brick)) > 0
+    prove sections.size == 1
+    prove sections[0].bricks.count_of(brick) > 0
+  }
+}
+
+proof fn two_sections_come_apart(sections: [Section], bricks: [Brick]) {
+  require are_sections(sections, bricks), never_collide(bricks), sections.size > 1
+  claim not hold_together(bricks)
+
+  no_brick_repeats(bricks)
+  (a, b) = (sections[0].bricks[0], sections[1].bricks[0])
+  first_two_count(sections, bricks, a)
+  first_two_count(sections, bricks, b)
+  prove sections[0].bricks.count_of(a) > 0 and sections[1].bricks.count_of(b) > 0
+  prove bricks.has(a) and bricks.has(b)
+  prove bricks.count_of(b) <= 1
+  prove not sections[0].bricks.has(b)
+  prove follows_chains(sections[0], bricks)
+  if bricks.find(a) is some(i) and bricks.find(b) is some(j) { prove not are_chained(bricks, i, j) }
+}
+
+proof fn first_two_count(sections: [Section], bricks: [Brick], brick: Brick) {
+  require share_out(sections, bricks), sections.size > 1
+  claim sections[0].bricks.count_of(brick) + sections[1].bricks.count_of(brick)
+    <= bricks.count_of(brick)
+
+  sum_without(sections, 0, section => section.bricks.count_of(brick))
+  sum_without(sections.without(0), 0, section => section.bricks.count_of(brick))
+}
