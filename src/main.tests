@@ -73,6 +73,29 @@ test "a search that gives up doesn't blame the stock" with scenarios {
   })
 }
 
+test "--seed picks the plan, and is 1 by default" with scenarios {
+  with_files("RR\nRR\n---\nBB\nBB\n---\n".repeat(12), "24 1x2 red\n12 2x2 blue", () => {
+    usual = run_command("model stock")
+    other = run_command("model stock --seed 2")
+    expect run_command("model stock --seed 1") == usual
+    expect other.exit_code == 0 and other.stdout != usual.stdout
+  })
+}
+
+fn bricks_used(arguments: Str) -> Int {
+  lines = run_command(arguments).stdout.lines()
+  count = lines.filter_map(line => (try line.strip_prefix("Bricks used: ")).to_int())
+  count.first() else panic("a plan says how many bricks it uses")
+}
+
+// The usual effort isn't enough to polish every one of these layers.
+test "a higher --effort finds a plan with fewer bricks" with scenarios {
+  box = "300 1x6 blue\n999 1x4 red\n999 1x3 red\n999 1x1 red"
+  with_files("BBBBBB\n---\nRRRRRR\n---\n".repeat(300), box, () => {
+    expect bricks_used("model stock --effort 2") < bricks_used("model stock")
+  })
+}
+
 test "a reader that goes away ends the tool with 141" with scenarios {
   with_files("R", "1 1x1 red", () => {
     process = start_command("model stock")

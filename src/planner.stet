@@ -50,6 +50,10 @@ pub fn plan(model: Model, stock: Stock, seed: Int = 1, effort: Effort = 1) -> Li
 
 fn search(model: Model, stock: Stock, seed: Int, effort: Effort) -> List<Brick> {
   grid = Grid(model)
+  paint.bricks_of(lay_out(grid, stock, seed, effort).layout, grid, stock)
+}
+
+fn lay_out(grid: Grid, stock: Stock, seed: Int, effort: Effort) -> Search {
   var layout = Layout(grid, Supply(stock, grid)), rng = random.new(seed)
   cover.cover_layers(edit layout, grid, edit rng)
   var state = Search { layout, rng }
@@ -60,7 +64,7 @@ fn search(model: Model, stock: Stock, seed: Int, effort: Effort) -> List<Brick> 
     polish(edit state, grid, effort * (base_polish + polish_per_cube * grid.cubes.size))
   }
 
-  paint.bricks_of(state.layout, grid, stock)
+  state
 }
 
 fn missing_from(stock: Stock, bricks: [Brick]) -> Map<Kind, Int> {

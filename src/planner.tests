@@ -43,3 +43,31 @@ test "a brick of a visible color isn't wasted on a hidden cube" {
   bricks = planned(block, "2 3x3 red\n2 1x3 red\n2 1x1 red\n1 1x1 pink")
   expect bricks.has(brick_at((1, 1, 1), 1, 1, "pink"))
 }
+
+// A square can be covered either way round at the same cost, so each of these is a free choice.
+test "a seed always gives the same plan, and other seeds give others" {
+  model = model_of(List.filled(12, "RR RR/BB BB").join("/"))
+  box = stock.parse("24 1x2 red\n12 2x2 blue")
+  seeds = [1, 2, 0, -1, Int.min_value(), Int.max_value()]
+  plans = seeds.map(seed => plan(model, box, seed))
+  expect plans == seeds.map(seed => plan(model, box, seed))
+  expect Set.of(plans).size == seeds.size
+}
+
+// The first pass covers the red row with 4, 1 and 1, which is in stock and holds together.
+test "a plan is polished, so that it has no more bricks than it needs" {
+  bricks = planned("BBBBBB/RRRRRR", "1 1x6 blue\n9 1x4 red\n9 1x3 red\n9 1x1 red")
+  expect bricks.map(brick => brick.columns) == [6, 3, 3]
+}
+
+// Neither of the first two jobs can be done, and polishing is never finished, so each uses up all
+// the work that it's given.
+test "twice the effort is twice the work, for balancing, attaching and polishing" {
+  set_time_limit(120s)
+  (layers, box) =
+    each(("RRR", "2 1x2 red"), ("RRRR/RRRR", "2 1x2 red\n4 1x1 red"), ("RR", "1 1x2 red"))
+  (grid, held) = (Grid(model_of(layers)), stock.parse(box))
+  usual = lay_out(grid, held, seed: 1, effort: 1).work_done
+  doubled = lay_out(grid, held, seed: 1, effort: 2).work_done
+  expect usual > 0 and (doubled - 2 * usual).abs() <= usual / 50
+}
