@@ -1,15 +1,13 @@
-// Plans random models, reads the printed diagrams back as a builder would, and judges the result by
+// Plans random models, reads the printed plan back as a builder would, and judges the result by
 // the spec's words. The judging shares no code with the program.
 import random
+import ./brick { Brick }
 import ./drawing
-import ./planner { Refusal }
+import ./planner
+import ./read_back { Part, Place, Printout, part_at, read_back }
 import ./report
 import ./sections
 import ./stock
-
-type Place = (Int, Int, Int)  // layer, row and column
-
-data Part { color: Text, places: List<Place> }
 
 const side = 5
 const faces: List<Place> = [(1, 0, 0), (-1, 0, 0), (0, 1, 0), (0, -1, 0), (0, 0, 1), (0, 0, -1)]
@@ -17,21 +15,25 @@ const faces: List<Place> = [(1, 0, 0), (-1, 0, 0), (0, 1, 0), (0, -1, 0), (0, 0,
 fn plus(a: Place, b: Place) -> Place { (a.0 + b.0, a.1 + b.1, a.2 + b.2) }
 fn is_in_bounds(place: Place) -> Bool { [place.0, place.1, place.2].all(n => 0 <= n < side) }
 
-fn part_at(corner: Place, rows: Int, columns: Int, color: Str) -> Part {
-  Part {
-    color,
-    places: List.filled_by(rows * columns, i => plus(corner, (0, i / columns, i % columns))),
-  }
+// A color, a short side and a long side.
+type Sort = (Text, Int, Int)
+
+fn sort_of(part: Part) -> Sort {
+  rows = Set.of(part.places.map(place => place.1)).size
+  columns = part.places.size / rows
+  (part.color, min(rows, columns), max(rows, columns))
 }
 
-fn Part.name(self) -> Text {
-  rows = Set.of(@places.map(place => place.1)).size
-  columns = @places.size / rows
-  "{min(rows, columns)}x{max(rows, columns)} {@color}"
+fn name_of(sort: Sort) -> Text { "{sort.1}x{sort.2} {sort.0}" }
+
+// How many of each sort there are, by color and then size.
+fn counted(parts: [Part]) -> List<(Text, Int)> {
+  sorts = parts.map(sort_of).sorted()
+  sorts.group_by(name_of).map((name, group) => (name, group.size))
 }
 
-fn Part.grips(self, other: Part) -> Bool {
-  @places.any(place => faces[..2].any(step => other.places.has(plus(place, step))))
+fn grips(part: Part, other: Part) -> Bool {
+  part.places.any(place => faces[..2].any(step => other.places.has(plus(place, step))))
 }
 
 // Builds something that holds together, so that a plan for it is known to exist.
@@ -42,7 +44,7 @@ fn random_build(seed: Int) -> List<Part> {
     corner = if turn == 0 { (2, 0, 0) } else { (rng.below(side), rng.below(side), rng.below(side)) }
     part = part_at(corner, 1 + rng.below(3), 1 + rng.below(4), ["red", "red", "blue"][rng.below(3)])
     is_free = part.places.all(place => is_in_bounds(place) and not taken.has(place))
-    if is_free and (turn == 0 or parts.any(other => part.grips(other))) {
+    if is_free and (turn == 0 or parts.any(other => grips(part, other))) {
       taken.extend(part.places)
       parts.push(part)
     }
@@ -89,45 +91,14 @@ fn box_for(build: [Part]) -> List<Text> {
   cubes = colors_of(build)
   build.map(part => {
     is_hidden = not part.places.any(place => is_seen(place, cubes))
-    (if is_hidden { Part { ..part, color: "pink" } } else { part }).name()
+    name_of(sort_of(if is_hidden { Part { ..part, color: "pink" } } else { part }))
   })
-}
-
-fn printed_plan(cubes: Map<Place, Text>, box: [Text]) -> Text {
-  drawn = drawing.parse(model_file(cubes))
-  held = stock.parse(box.map(name => "1 {name}").join("\n"))
-  report.write(sections.split(planner.plan(drawn.model, held)), drawn.palette, held)
-}
-
-// Each outlined brick in the diagrams, and whether it's marked as loose.
-fn read_diagrams(plan: Str) -> List<(Part, Bool)> {
-  key = Map.of(
-    plan.lines()[0].trim_prefix("Colors: ").split_text(", ").list(),
-    entry => (Char(entry[0]), entry[4..]),
-  )
-  var found = List<(Part, Bool)>()
-  for layer, text in plan.cut_text("Bricks used").0.split_text("\nLayer ").list()[1..] {
-    picture = text.lines().map(line => line.char_list())
-    for y in 3..picture.size by 2 {
-      for x in 6..picture[y].size by 4 {
-        color = key.get(picture[y][x]) else continue
-        if picture[y][x - 2] != '│' or picture[y - 1][x] != '─' { continue }
-        var rows = 1, columns = 1
-        while picture[y - 1 + 2 * rows][x] != '─' { rows += 1 }
-        while picture[y][x - 2 + 4 * columns] != '│' { columns += 1 }
-        part = part_at((layer, (y - 3) / 2, (x - 6) / 4), rows, columns, color)
-        found.push((part, picture[y][x + 1] == '!'))
-      }
-    }
-  }
-
-  found
 }
 
 fn clumps(parts: [Part]) -> List<List<Part>> {
   var groups = List<List<Part>>()
   for part in parts {
-    gripped = groups.filter(group => group.any(other => part.grips(other)))
+    gripped = groups.filter(group => group.any(other => grips(part, other)))
     groups.retain(group => not gripped.has(group))
     groups.push(gripped.flat_map(group => group) + [part])
   }
@@ -135,36 +106,84 @@ fn clumps(parts: [Part]) -> List<List<Part>> {
   groups
 }
 
-fn expect_the_rules(plan: Str, cubes: Map<Place, Text>, box: [Text]) {
-  drawn = read_diagrams(plan)
-  parts = drawn.map(((part, _)) => part)
-  expect parts.flat_map(part => part.places).sorted() == cubes.keys().sorted()
+fn places_of(parts: [Part]) -> List<Place> { parts.flat_map(part => part.places).sorted() }
+fn in_order(parts: [Part]) -> List<Part> { parts.sorted_by(part => part.places[0]) }
+fn stock_file(box: [Text]) -> Text { box.map(name => "1 {name}").join("\n") }
+
+fn part_of(brick: Brick) -> Part {
+  corner = (brick.corner.layer, brick.corner.row, brick.corner.column)
+  part_at(corner, brick.rows, brick.columns, brick.color)
+}
+
+fn expect_layers(printout: Printout, parts: [Part]) {
+  height = 1 + (parts.map(part => part.places[0].0).max() else 0)
+  expect printout.layers.size == height
+  for index, layer in printout.layers {
+    laid = in_order(parts.filter(part => part.places[0].0 == index))
+    expect layer.parts == laid
+
+    needed = counted(laid).map(((name, count)) => "{count} of {name}").join(", ")
+    expect layer.heading
+      == "Layer {index + 1} of {height}: {if laid.is_empty() { "empty" } else { needed }}"
+
+    covered = places_of(laid)
+    studs = places_of(parts).map(place => plus(place, (1, 0, 0))).filter(place => place.0 == index)
+    expect laid.is_empty() or layer.dots == studs.filter(place => not covered.has(place))
+  }
+}
+
+fn expect_bricks_used(printout: Printout, parts: [Part], box: [Text]) {
+  rows = counted(parts).map(((name, used)) => "{used} {box.count(held => held == name)} {name}")
+  expect printout.bricks_used == ["Bricks used: {parts.size}", "used in stock brick"] + rows
+}
+
+fn expect_loose_sections(printout: Printout, parts: [Part]) {
+  ranked = clumps(parts).sorted_by(group => (-places_of(group).size, places_of(group)[0]))
+  loose = ranked[1..]
+  expect printout.layers.flat_map(layer => layer.loose) == in_order(loose.flat_map(group => group))
+
+  lines = loose.map(group => {
+    places = places_of(group)
+    (layer, row, column) = plus(places[0], (1, 1, 1))
+    size = "{group.size.with_noun("brick")} ({places.size.with_noun("cube")})"
+    "{size} from layer {layer}, row {row}, column {column}"
+  })
+
+  count = if loose.is_empty() { "none" } else { "{loose.size}" }
+  expect printout.loose_sections == ["Loose sections: {count}"] + lines
+}
+
+// Prints the bricks, and expects every part of the report to show just those.
+fn printout_of(bricks: [Brick], palette: Map<Char, Text>, box: [Text]) -> Printout {
+  printout = read_back(report.write(sections.split(bricks), palette, stock.parse(stock_file(box))))
+  parts = bricks.map(part_of)
+  expect printout.colors.values().sorted() == Set.of(parts.map(part => part.color)).keys().sorted()
+  expect_layers(printout, parts)
+  expect_bricks_used(printout, parts, box)
+  expect_loose_sections(printout, parts)
+  printout
+}
+
+// Plans the cubes, and expects what's printed to fill them, show their colors and stay in stock.
+fn planned_by_the_rules(cubes: Map<Place, Text>, box: [Text]) -> Printout {
+  drawn = drawing.parse(model_file(cubes))
+  bricks = planner.plan(drawn.model, stock.parse(stock_file(box)))
+  printout = printout_of(bricks, drawn.palette, box)
+  parts = printout.layers.flat_map(layer => layer.parts)
+  expect places_of(parts) == cubes.keys().sorted()
   for place, color in colors_of(parts) {
     expect cubes.get(place) == color or not is_seen(place, cubes)
   }
 
-  lines = plan.lines().map(line => line.words().list().join(" "))
-  names = parts.map(part => part.name())
-  expect lines.has("Bricks used: {parts.size}")
-  for name in names {
-    (used, held) = (names.count(other => other == name), box.count(other => other == name))
-    expect used <= held and lines.has("{used} {held} {name}")
-  }
-
-  sizes = clumps(parts).map(group => colors_of(group).size).sorted().reversed()
-  unmarked = drawn.filter(((_, is_loose)) => not is_loose).map(((part, _)) => part)
-  expect clumps(unmarked).map(group => colors_of(group).size) == sizes[..1]
-  listed = lines.filter_map(line => (try line.cut('(').1).cut(' ').0.to_int())
-  expect listed == sizes[1..]
+  for (name, used) in counted(parts) { expect used <= box.count(held => held == name) }
+  printout
 }
 
 test "a build is planned in one piece again, from just its own bricks" {
   set_time_limit(120s)
   build = random_build(each(0..40))
-  (cubes, box) = (colors_of(build), box_for(build))
-  plan = printed_plan(cubes, box)
-  expect_the_rules(plan, cubes, box)
-  expect plan.ends_with("Loose sections: none\n")
+  printout = planned_by_the_rules(colors_of(build), box_for(build))
+  expect printout.loose_sections == ["Loose sections: none"]
 }
 
 test "scattered cubes are planned by the rules, with every loose section reported" {
@@ -179,7 +198,7 @@ test "scattered cubes are planned by the rules, with every loose section reporte
     box.push("1x{2 + rng.below(2)} {["red", "blue", "pink"][rng.below(3)]}")
   }
 
-  expect_the_rules(printed_plan(cubes, box), cubes, box)
+  _ = planned_by_the_rules(cubes, box)
 }
 
 test "a block with only enough red for its skin gets a pink core, around a sealed hollow" {
@@ -192,5 +211,5 @@ test "a block with only enough red for its skin gets a pink core, around a seale
     (6, "1x3 pink"),
     (4, "1x2 pink"),
   ].flat_map(((count, name)) => List.filled(count, "{name}"))
-  expect_the_rules(printed_plan(cubes, box), cubes, box)
+  _ = planned_by_the_rules(cubes, box)
 }
