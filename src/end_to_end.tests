@@ -6,6 +6,7 @@ import ./drawing
 import ./planner
 import ./read_back { Part, Place, Printout, part_at, read_back }
 import ./report
+import ./samples { brick_at }
 import ./sections
 import ./stock
 
@@ -13,7 +14,6 @@ const side = 5
 const faces: List<Place> = [(1, 0, 0), (-1, 0, 0), (0, 1, 0), (0, -1, 0), (0, 0, 1), (0, 0, -1)]
 
 fn plus(a: Place, b: Place) -> Place { (a.0 + b.0, a.1 + b.1, a.2 + b.2) }
-fn is_in_bounds(place: Place) -> Bool { [place.0, place.1, place.2].all(n => 0 <= n < side) }
 
 // A color, a short side and a long side.
 type Sort = (Text, Int, Int)
@@ -36,14 +36,19 @@ fn grips(part: Part, other: Part) -> Bool {
   part.places.any(place => faces[..2].any(step => other.places.has(plus(place, step))))
 }
 
+fn place_within(size: Place, edit rng: random.Rng) -> Place {
+  (rng.below(size.0), rng.below(size.1), rng.below(size.2))
+}
+
 // Builds something that holds together, so that a plan for it is known to exist.
-fn random_build(seed: Int) -> List<Part> {
+fn random_build(seed: Int, size: Place = (side, side, side)) -> List<Part> {
   var rng = random.new(seed), parts = List<Part>(), taken = Set<Place>()
   tries = [10, 40, 600][rng.below(3)]
   for turn in 0..tries {
-    corner = if turn == 0 { (2, 0, 0) } else { (rng.below(side), rng.below(side), rng.below(side)) }
+    corner = if turn == 0 { (2, 0, 0) } else { place_within(size, edit rng) }
     part = part_at(corner, 1 + rng.below(3), 1 + rng.below(4), ["red", "red", "blue"][rng.below(3)])
-    is_free = part.places.all(place => is_in_bounds(place) and not taken.has(place))
+    is_free =
+      part.places.all(place => place.1 < size.1 and place.2 < size.2 and not taken.has(place))
     if is_free and (turn == 0 or parts.any(other => grips(part, other))) {
       taken.extend(part.places)
       parts.push(part)
@@ -58,25 +63,26 @@ fn colors_of(parts: [Part]) -> Map<Place, Text> {
 }
 
 fn model_file(cubes: Map<Place, Text>) -> Text {
-  var file = "r = red\nb = blue"
-  for i in 0..side * side * side {
-    if i % side == 0 {
-      file.add(if i % (side * side) == 0 { "\n---\n" } else { "\n" })
-    }
-
-    color = cubes.get((i / side / side, i / side % side, i % side)) else "."
-    file.add(color.first_bytes(1))
+  var layers = List<List<List<Text>>>()
+  for (layer, row, column), color in cubes {
+    layers.grow_to(layer + 1, [])
+    layers[layer].grow_to(row + 1, ["."])
+    layers[layer][row].grow_to(column + 1, ".")
+    layers[layer][row][column] = color.first_bytes(1)
   }
 
-  file
+  drawn = layers.map(rows => "---\n" + rows.map(row => "{row.join("")}\n").join(""))
+  "r = red\nb = blue\n{drawn.join("")}"
 }
 
+// Whether a path of empty places leads from the cube to one that's beyond all the cubes.
 fn is_seen(cube: Place, cubes: Map<Place, Text>) -> Bool {
+  reaches = faces.map(face => cubes.keys().map(place => distance_along(face, place)).max())
   var air: List<Place> = [cube], at = 0
   while at < air.size {
-    for step in faces {
+    for index, step in faces {
       next = plus(air[at], step)
-      if not is_in_bounds(next) { return true }
+      if distance_along(step, next) > (reaches[index] else 0) { return true }
       if not cubes.has(next) { air.push_unique(next) }
     }
 
@@ -84,6 +90,10 @@ fn is_seen(cube: Place, cubes: Map<Place, Text>) -> Bool {
   }
 
   false
+}
+
+fn distance_along(face: Place, place: Place) -> Int {
+  face.0 * place.0 + face.1 * place.1 + face.2 * place.2
 }
 
 // The stock is just the bricks of the build, but those that can't be seen are swapped for pink.
@@ -212,4 +222,45 @@ test "a block with only enough red for its skin gets a pink core, around a seale
     (4, "1x2 pink"),
   ].flat_map(((count, name)) => List.filled(count, "{name}"))
   _ = planned_by_the_rules(cubes, box)
+}
+
+test "a build is planned and drawn where its numbers gain a digit" {
+  set_time_limit(120s)
+  offset = each((7, 7, 7), (0, 97, 0), (0, 0, 97), (97, 97, 97), (0, 0, 997), (0, 997, 0))
+  build = random_build(each(1..4))
+  cubes = Map.of_pairs(colors_of(build).map((place, color) => (plus(place, offset), color)))
+  expect planned_by_the_rules(cubes, box_for(build)).loose_sections == ["Loose sections: none"]
+}
+
+test "a build that's more than ten cubes long, wide or tall is planned by the rules" {
+  set_time_limit(120s)
+  build = random_build(each(1..5), each((3, 12, 12), (12, 4, 4), (3, 3, 24)))
+  box = box_for(build)
+  _ = planned_by_the_rules(colors_of(build), box + box)
+}
+
+// These bricks don't come from the search, so they're in no order, and have more colors than
+// there are digits.
+test "any bricks are printed as they are" (seed: Int) {
+  set_time_limit(120s)
+  var rng = random.new(seed), bricks = List<Brick>(), taken = Set<Place>()
+  size = [(2, 3, 1), (4, 6, 6), (12, 12, 12), (3, 3, 110), (3, 110, 3)][rng.below(5)]
+  for _ in 0..1 + rng.below(50) {
+    (rows, columns) = (1 + rng.below(3), 1 + rng.below([1, 4, 12][rng.below(3)]))
+    color = ["red", "light gray", "shade {rng.below(30)}", "shade {rng.below(30)}"][rng.below(4)]
+    brick = brick_at(place_within(size, edit rng), rows, columns, color)
+    places = part_of(brick).places
+    if places.any(place => taken.has(place)) { continue }
+    taken.extend(places)
+    bricks.push(brick)
+  }
+
+  palette: Map<Char, Text> =
+    Map.of_pairs([('g', "light gray"), ('G', "light gray"), ('R', "red"), ('B', "blue")])
+  names = bricks.map(brick => name_of(sort_of(part_of(brick))))
+  printout = printout_of(bricks, palette, names + names[..names.size / 2])
+  for mark, color in printout.colors {
+    is_lettered = palette.values().has(color)
+    expect if is_lettered { palette.get(Char(mark[0])) == color } else { mark.to_int() is not none }
+  }
 }
