@@ -25,6 +25,10 @@ test "a plan with a loose section is printed, and exits with 1" with scenarios {
   })
 }
 
+test "several loose sections exit with 1 too" with scenarios {
+  with_files("RRR", "3 1x1 red", () => { expect run_command("model stock").exit_code == 1 })
+}
+
 test "bad input is named, and exits with 2" with scenarios {
   with_files("R", "1 1x1 red", () => {
     write_file("empty", "")

@@ -71,3 +71,27 @@ test "twice the effort is twice the work, for balancing, attaching and polishing
   doubled = lay_out(grid, held, seed: 1, effort: 2).work_done
   expect usual > 0 and (doubled - 2 * usual).abs() <= usual / 50
 }
+
+test "a larger model is given more work" {
+  set_time_limit(120s)
+
+  // The first stock can't be balanced, and with the second there's only polishing to do.
+  held = stock.parse(each("999 1x2 red", "999 1x3 red"))
+  small = lay_out(Grid(model_of("RRR")), held, seed: 1, effort: 1).work_done
+  large = lay_out(Grid(model_of("RRR/".repeat(500))), held, seed: 1, effort: 1).work_done
+  expect large >= small + 3 * 500
+}
+
+test "a hidden brick takes the color that has the most to spare" {
+  (box, color) = each(
+    ("28 1x1 red\n3 1x1 pink\n1 1x1 gray", "pink"),
+    ("28 1x1 red\n1 1x1 pink\n3 1x1 gray", "gray"),
+    ("30 1x1 red\n3 1x1 pink", "red"),
+  )
+  expect planned(block, box).has(brick_at((1, 1, 1), 1, 1, color))
+}
+
+test "a hidden brick that's lacking is listed in a color of the model" {
+  one_more = Map.of_pairs([(Kind { color: "red", shape: Shape(1, 1) }, 1)])
+  expect refusal(block, "0 1x1 gray\n26 1x1 red\n1 4x4 pink") == :not_found(one_more)
+}

@@ -9,6 +9,10 @@ test "lines for one kind add up, however it's turned or spelled" {
     == ["7 2x4 light gray", "0 2x4 red"]
 }
 
+test "case is ignored outside ASCII too" {
+  expect listed("1 1x1 GRÜN\n2 1x1 grün") == ["3 1x1 grün"]
+}
+
 test "there are none of a kind that isn't listed" {
   expect parse("3 1x2 red").count(Kind { color: "blue", shape: Shape(1, 2) }) == 0
 }

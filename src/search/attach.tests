@@ -3,6 +3,8 @@ import ../samples { model_of }
 import ../stock
 import ./fixtures { covered }
 import ./layout { Piece }
+import ./rework { Change }
+import ./state { Trial }
 import ./supply { Need, Supply }
 
 fn section_count(layout: Layout, grid: Grid) -> Int {
@@ -55,4 +57,18 @@ test "a gamble cuts a section off in order to attach it somewhere far away" {
   expect section_count(search.layout, grid) == 2
   attach_sections(edit search, grid, 5000)
   expect section_count(search.layout, grid) == 1
+}
+
+test "a trial that cuts something off is taken back" {
+  (grid, layout) = covered("RR/RR", "1 1x2 red\n4 1x1 red")
+  var search = Search { layout, rng: random.new(1) }
+  pair = layout.piece_at(0) else panic("the model is covered")
+  single = Piece { corner: 0, rows: 1, columns: 1, need: Need { shape: 0, color: 0 } }
+  change = Change { lifted: [pair], laid: [single, Piece { ..single, corner: 1 }] }
+  has_gained = search.run_trial(grid, (edit tried) => {
+    change.redo(edit tried.layout, grid)
+    tried.trial = Trial { changes: [change], loosening: tried.loosening_by(grid, change) }
+  })
+
+  expect not has_gained and search.layout.pieces == layout.pieces
 }

@@ -19,3 +19,8 @@ test "a cube that nothing in stock fits is covered by an overdraft" {
   (_, layout) = covered("RRR", "9 1x2 red")
   expect piece_sizes(layout) == [2, 1] and layout.supply.overdraft > 0
 }
+
+test "a wall that runs along a column is staggered too" {
+  wall = List.filled(3, List.filled(8, "R").join(" ")).join("/")
+  expect piece_sizes(covered(wall, "9 1x4 red\n9 1x2 red").1) == [4, 4, 2, 4, 2, 4, 4]
+}

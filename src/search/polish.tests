@@ -1,6 +1,7 @@
 import random
 import ./attach { attach_sections }
 import ./fixtures { covered, piece_sizes }
+import ./looseness { total_looseness }
 
 test "a scrambled wall is brought back to a running bond" {
   (grid, layout) = covered("RRRRRRRR/RRRRRRRR", "16 1x4 red\n16 1x2 red\n16 1x1 red")
@@ -19,4 +20,32 @@ test "a brick isn't saved by leaving an overhang in the air" {
   polish(edit search, grid, 2000)
   expect search.layout.owners[5] == search.layout.owners[6]
   expect search.layout.owners[10] == search.layout.owners[11]
+}
+
+// The larger bricks are scarce, so many moves overdraw the stock.
+test "attaching and polishing stay in stock, and never leave the layout looser" (seed: u16) {
+  set_time_limit(120s)
+  var rng = random.new(seed), layers = "R"
+  for cube in 1..60 {
+    if cube % 5 == 0 {
+      layers.add(if cube % 15 == 0 { "/" } else { " " })
+    }
+
+    layers.push("RRRRB."[rng.below(6)])
+  }
+
+  (grid, layout) =
+    covered(layers, "4 2x2 red\n4 1x3 red\n6 1x2 red\n2 1x2 blue\n60 1x1 red\n60 1x1 blue")
+  var search = Search { layout, rng }
+  for stage in 0..4 {
+    before = total_looseness(search.layout, grid)
+    if stage % 2 == 0 {
+      attach_sections(edit search, grid, 400)
+    } else {
+      polish(edit search, grid, 100)
+    }
+
+    expect search.layout.supply.overdraft == 0
+    expect total_looseness(search.layout, grid) <= before
+  }
 }
