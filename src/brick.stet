@@ -25,11 +25,6 @@ pub fn Brick.spots(self) -> List<Spot> {
     invariant every spot: Spot { spots.has(spot) == (covers(self, spot) and spot.row < row) }
 
     for column in @corner.column..@corner.column + @columns {
-      invariant every spot: Spot {
-        spots.has(spot)
-          == (covers(self, spot) and (spot.row < row or (spot.row == row and spot.column < column)))
-      }
-
       spots.push(Spot { layer: @corner.layer, row, column })
     }
   }

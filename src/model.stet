@@ -99,10 +99,6 @@ fn gaps_before(cubes: Map<Spot, Color>) -> Set<Spot> {
           == (before.has(other) or (comes_before(other, spot) and other.column >= column))
       }
 
-      invariant every other, _ in cubes {
-        not (comes_before(other, spot) and other.column >= column)
-      }
-
       gap = Spot { ..spot, column }
       if cubes.has(gap) { break }
       gaps.add(gap)

@@ -114,7 +114,6 @@ fn leaders_of(bricks: [Brick]) -> List<Int> {
     }
   }
 
-  prove every i in 0..bricks.size { are_chained(bricks, leaders[i], i) }
   proof leaders_match_chains(leaders, bricks)
 
   leaders

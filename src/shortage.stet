@@ -43,7 +43,6 @@ pub fn find(model: Model, stock: Stock) -> List<Shortage> {
   }
 
   shortages = demands(model).filter_map((color, cubes) => shortage_of(color, cubes, stock))
-  prove every shortage in shortages { is_real(shortage, model, stock) }
   prove if shortages.size > 0 { has_no_plan(model, stock) } by {
     shortage_rules_out_plans(shortages[0], model, stock)
   }

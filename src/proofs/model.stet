@@ -30,7 +30,6 @@ proof fn is_in_a_run(spot: Spot, later: Spot, cubes: Map<Spot, Color>, gaps: Set
   decreases later.column - spot.column
   claim gaps.has(spot)
 
-  prove has_run_before(later, cubes, gaps)
   prove every nearer, _ in cubes {
     if comes_before(spot, nearer) and comes_before(nearer, later) { gaps.has(spot) }
   } by {
@@ -41,12 +40,6 @@ proof fn is_in_a_run(spot: Spot, later: Spot, cubes: Map<Spot, Color>, gaps: Set
 proof fn outside_is_open(cubes: Map<Spot, Color>) {
   claim every spot: Spot {
     if not cubes.has(spot) and is_outside(spot, cubes) { is_open_air(spot, cubes) }
-  }
-
-  prove every spot: Spot {
-    if not cubes.has(spot) and is_outside(spot, cubes) { is_open_air(spot, cubes) }
-  } by {
-    is_open_by(spot, cubes, Walk { steps: 0 })
   }
 }
 

@@ -68,9 +68,6 @@ proof fn chains_join(bricks: [Brick], hub: Int, a: Int, b: Int, to_a: Int, to_b:
       chain_starts_earlier(bricks, a, last, b, to_a - 1 + max(to_b, 0))
     }
   }
-
-  spec whole = Chain { length: max(to_a, 0) + max(to_b, 0) }
-  prove is_chain(bricks, a, b, whole.length)
 }
 
 proof fn chain_starts_earlier(bricks: [Brick], first: Int, from: Int, to: Int, length: Int) {
@@ -85,8 +82,6 @@ proof fn chain_starts_earlier(bricks: [Brick], first: Int, from: Int, to: Int, l
     } by {
       chain_starts_earlier(bricks, first, from, last, length - 1)
     }
-  } else {
-    prove is_chain(bricks, first, first, 0)
   }
 }
 
@@ -95,8 +90,6 @@ proof fn no_brick_repeats(bricks: [Brick]) {
   claim every i in 0..bricks.size {
     every j in 0..i { bricks[i] != bricks[j] }
   }
-
-  prove every brick in bricks { covers(brick, brick.corner) }
 }
 
 proof fn one_section_holds_together(sections: [Section], bricks: [Brick]) {
@@ -105,9 +98,6 @@ proof fn one_section_holds_together(sections: [Section], bricks: [Brick]) {
 
   prove every brick in bricks { sections.size == 1 and sections[0].bricks.has(brick) } by {
     prove bricks.count_of(brick) > 0
-    prove sections.sum(section => section.bricks.count_of(brick)) > 0
-    prove sections.size == 1
-    prove sections[0].bricks.count_of(brick) > 0
   }
 }
 
@@ -117,21 +107,13 @@ proof fn two_sections_come_apart(sections: [Section], bricks: [Brick]) {
 
   no_brick_repeats(bricks)
   (a, b) = (sections[0].bricks[0], sections[1].bricks[0])
-  first_two_count(sections, bricks, a)
   first_two_count(sections, bricks, b)
   prove sections[0].bricks.count_of(a) > 0 and sections[1].bricks.count_of(b) > 0
-  prove bricks.has(a) and bricks.has(b)
-  prove bricks.count_of(b) <= 1
   prove not sections[0].bricks.has(b)
-  prove follows_chains(sections[0], bricks)
-  if bricks.find(a) is some(i) and bricks.find(b) is some(j) { prove not are_chained(bricks, i, j) }
 }
 
 proof fn first_two_count(sections: [Section], bricks: [Brick], brick: Brick) {
   require share_out(sections, bricks), sections.size > 1
   claim sections[0].bricks.count_of(brick) + sections[1].bricks.count_of(brick)
     <= bricks.count_of(brick)
-
-  sum_without(sections, 0, section => section.bricks.count_of(brick))
-  sum_without(sections.without(0), 0, section => section.bricks.count_of(brick))
 }

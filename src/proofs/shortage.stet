@@ -28,14 +28,6 @@ proof fn cubes_fit_in_plan(color: Color?, bricks: [Brick], model: Model, stock: 
 
   spots = model.cubes.entry_list().map(cube => cube.key)
   bricks_cover_their_studs(bricks, spots, color)
-  prove every cube in model.cubes.entry_list() {
-    if color is none or (color == cube.value and can_be_seen(cube.key, model.cubes)) {
-      any brick in bricks { supplies(brick, cube.key, color) }
-    }
-  }
-
-  prove cubes_needing(color, model) <= model.cubes.entry_list()
-    .count(cube => any brick in bricks { supplies(brick, cube.key, color) })
 }
 
 proof fn bricks_cover_their_studs(bricks: [Brick], spots: [Spot], color: Color?) {
@@ -49,10 +41,6 @@ proof fn bricks_cover_their_studs(bricks: [Brick], spots: [Spot], color: Color?)
     rest = bricks[..bricks.size - 1]
     bricks_cover_their_studs(rest, spots, color)
     brick_covers_its_studs(last, spots)
-    prove spots.count(spot => supplies(last, spot, color)) <= studs_on(last, color)
-    prove spots.count(spot => any brick in bricks { supplies(brick, spot, color) })
-      <= spots.count(spot => any brick in rest { supplies(brick, spot, color) })
-        + spots.count(spot => supplies(last, spot, color))
   }
 }
 
@@ -99,9 +87,6 @@ proof fn plan_fits_in_stock(color: Color?, bricks: [Brick], model: Model, stock:
 proof fn kind_fits(kind: Kind, held: Int, studs: Int, bricks: [Brick]) {
   require studs >= 0, bricks.count(brick => is_of(brick, kind)) <= held
   claim bricks.sum(brick => if is_of(brick, kind) { studs } else { 0 }) <= held * studs
-
-  prove bricks.sum(brick => if is_of(brick, kind) { studs } else { 0 })
-    == bricks.count(brick => is_of(brick, kind)) * studs
 }
 
 proof fn brick_is_listed_once(
@@ -116,9 +101,6 @@ proof fn brick_is_listed_once(
     .sum(held => if is_of(brick, held.key) { studs_in(held.key, color) } else { 0 })
 
   kind = brick.kind()
-  prove is_of(brick, kind)
-  prove bricks.count(other => is_of(other, kind)) > 0
-  prove stock.counts.has(kind)
   entries = stock.counts.entry_list()
   if entries.find_where(held => held.key == kind) is some(at) {
     sum_differs_at(
