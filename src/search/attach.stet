@@ -2,8 +2,9 @@
 import graph { UnionFind }
 import ./balance { balance }
 import ./grid { Grid }
-import ./layout { Layout }
+import ./layout { Layout, Piece }
 import ./looseness { total_looseness }
+import ./rework { Change }
 import ./state { Search }
 
 // Two cubes side by side, in different sections, that one brick could cover. Stacked cubes are
@@ -24,15 +25,26 @@ const repayment_step = 20
 // Half of the work is kept for this many gambles.
 const gambles = 100
 
-// Needs a layout that's within the stock, and keeps it so.
+// Needs a layout that's within the stock, and keeps it so. It never leaves the layout looser.
 pub fn attach_sections(edit search: Search, grid: Grid, work: Int) {
   limit = search.work_done + work
+  start = search.layout.laid_pieces()
   retry_seams(edit search, grid, work / 2)
   while search.work_done < limit {
     seams = seams_between(survey(search.layout, grid), grid)
     seam = search.rng.choice(seams) else return
     gamble(edit search, grid, seam, work / 2 / gambles)
   }
+
+  // A trial only measures the sections that it touches, so it can take a loss for a gain.
+  go_back_if_looser(edit search.layout, grid, start)
+}
+
+fn go_back_if_looser(edit layout: Layout, grid: Grid, take earlier: List<Piece>) {
+  looseness = total_looseness(layout, grid)
+  way_back = Change { lifted: layout.laid_pieces(), laid: earlier }
+  way_back.redo(edit layout, grid)
+  if looseness <= total_looseness(layout, grid) { way_back.undo(edit layout, grid) }
 }
 
 // Covers a seam whatever that cuts off, in the hope that what's cut off can be attached elsewhere.

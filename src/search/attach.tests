@@ -2,8 +2,6 @@ import random
 import ../samples { model_of }
 import ../stock
 import ./fixtures { covered }
-import ./layout { Piece }
-import ./rework { Change }
 import ./state { Trial }
 import ./supply { Need, Supply }
 
@@ -67,7 +65,7 @@ test "a trial that cuts something off is taken back" {
   change = Change { lifted: [pair], laid: [single, Piece { ..single, corner: 1 }] }
   has_gained = search.run_trial(grid, (edit tried) => {
     change.redo(edit tried.layout, grid)
-    tried.trial = Trial { changes: [change], loosening: tried.loosening_by(grid, change) }
+    tried.trial = Trial { changes: [change], loosening: tried.effect_of(grid, change).loosening }
   })
 
   expect not has_gained and search.layout.pieces == layout.pieces

@@ -39,6 +39,9 @@ pub fn Layout.new(grid: Grid, take supply: Supply) -> Layout {
   Layout { supply, footprints, owners: List.filled(size, none), pieces: List.filled(size, none) }
 }
 
+// In order of layer, row and column.
+pub fn Layout.laid_pieces(self) -> List<Piece> { @pieces.filter_map(piece => piece) }
+
 pub fn Layout.piece_at(self, cube: Int) -> Piece? { @pieces[try @owners[cube]] }
 
 // The piece with this corner and footprint, if the model has its cubes, they're all allowed, and

@@ -6,12 +6,13 @@ import ./layout { Layout, Piece }
 // Looseness counts the loose cubes, and this much more for each section that they're in.
 const section_weight = 4
 
-pub data Measurement { looseness: Int, pieces_visited: Int }
+pub data Measurement { looseness: Int, sections: Int, pieces_visited: Int }
 
 // The part of a section that's been found so far.
 type Group { weight: Int, unvisited: Int }
 
 // The looseness of the sections that hold these pieces, if the largest of them is taken as fixed.
+// That one may really be loose too, and then making it larger looks like a gain and isn't one.
 //
 // A search spreads from all the pieces at once. It can stop as soon as only one group is still
 // growing and that one is the largest, so it seldom sees much of the model's main body.
@@ -23,15 +24,18 @@ pub fn measure(layout: Layout, grid: Grid, pieces: [Piece]) -> Measurement {
     queue.push_back((piece, start))
   }
 
-  var growing = pieces.size, finished_weight = 0, heaviest = 0
+  var growing = pieces.size, sections = pieces.size, finished_weight = 0, heaviest = 0
   while queue.pop_front() is some((piece, start)) {
     if growing == 1 and groups[merged.find(start)].weight >= heaviest {
-      return Measurement { looseness: finished_weight, pieces_visited: reached_from.size }
+      return Measurement { looseness: finished_weight, sections, pieces_visited: reached_from.size }
     }
 
     each_attached(layout, grid, piece, other => {
       if reached_from.get(other.corner) is some(other_start) {
-        if merge(edit groups, edit merged, start, other_start) { growing -= 1 }
+        if merge(edit groups, edit merged, start, other_start) {
+          growing -= 1
+          sections -= 1
+        }
       } else {
         reached_from[other.corner] = start
         queue.push_back((other, start))
@@ -50,11 +54,11 @@ pub fn measure(layout: Layout, grid: Grid, pieces: [Piece]) -> Measurement {
     }
   }
 
-  Measurement { looseness: finished_weight - heaviest, pieces_visited: reached_from.size }
+  Measurement { looseness: finished_weight - heaviest, sections, pieces_visited: reached_from.size }
 }
 
 pub fn total_looseness(layout: Layout, grid: Grid) -> Int {
-  measure(layout, grid, layout.pieces.filter_map(piece => piece)).looseness
+  measure(layout, grid, layout.laid_pieces()).looseness
 }
 
 // Visits a piece once for each stud that attaches it to this one.

@@ -18,6 +18,7 @@ test "measuring every piece agrees with the proved sections" (seed: u16) {
 
   (grid, layout) = covered(layers, box)
   groups = sections.split(paint.bricks_of(layout, grid, stock.parse(box)))
+  expect measure(layout, grid, layout.laid_pieces()).sections == groups.size
   expect total_looseness(layout, grid)
     == groups[1..].sum(section => section.cube_count() + section_weight)
 }

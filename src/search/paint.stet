@@ -7,7 +7,7 @@ import ./layout { Layout }
 
 // The bricks are in order of layer, row and column.
 pub fn bricks_of(layout: Layout, grid: Grid, stock: Stock) -> List<Brick> {
-  pieces = layout.pieces.filter_map(piece => piece)
+  pieces = layout.laid_pieces()
   var spares = Map<Shape, Map<Color, Int>>()
   for kind, count in stock.counts {
     spares.get_or_insert(kind.shape, Map()).put(kind.color, count)

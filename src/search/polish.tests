@@ -23,8 +23,7 @@ test "a brick isn't saved by leaving an overhang in the air" {
 }
 
 // The larger bricks are scarce, so many moves overdraw the stock.
-test "attaching and polishing stay in stock, and never leave the layout looser" (seed: u16) {
-  set_time_limit(120s)
+fn expect_no_stage_to_lose(seed: Int) {
   var rng = random.new(seed), layers = "R"
   for cube in 1..60 {
     if cube % 5 == 0 {
@@ -48,4 +47,14 @@ test "attaching and polishing stay in stock, and never leave the layout looser" 
     expect search.layout.supply.overdraft == 0
     expect total_looseness(search.layout, grid) <= before
   }
+}
+
+test "attaching and polishing stay in stock, and never leave the layout looser" (seed: u16) {
+  set_time_limit(120s)
+  expect_no_stage_to_lose(seed)
+}
+
+// With these seeds, a move enlarges one loose section by cutting the others into more.
+test "growing a loose section doesn't pay for a new one" {
+  expect_no_stage_to_lose(each(11888, 13944, 14290))
 }

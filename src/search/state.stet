@@ -37,7 +37,7 @@ pub fn Search.rework(edit self, grid: Grid, first: Int, last: Int) -> Change? {
 // Returns how much the cost went up.
 pub fn Search.weigh(edit self, grid: Grid, take change: Change) -> Int {
   if @trial is none { return change.cost }
-  loosening = @loosening_by(grid, change)
+  loosening = @effect_of(grid, change).loosening
   cost = change.cost + loosening * looseness_cost
   if cost <= detour_cost and edit @trial is some(trial) {
     trial.changes.push(change)
@@ -49,14 +49,19 @@ pub fn Search.weigh(edit self, grid: Grid, take change: Change) -> Int {
   0
 }
 
-// How much looser the latest change made the layout.
-pub fn Search.loosening_by(edit self, grid: Grid, change: Change) -> Int {
+pub data Effect { loosening: Int, added_sections: Int }
+
+// What the latest change did to the sections that it touched.
+pub fn Search.effect_of(edit self, grid: Grid, change: Change) -> Effect {
   change.undo(edit @layout, grid)
   before = measure(@layout, grid, change.lifted)
   change.redo(edit @layout, grid)
   after = measure(@layout, grid, change.laid)
   @work_done += (before.pieces_visited + after.pieces_visited) / visits_per_move
-  after.looseness - before.looseness
+  Effect {
+    loosening: after.looseness - before.looseness,
+    added_sections: after.sections - before.sections,
+  }
 }
 
 // Runs the moves, and takes them all back if they leave the stock overdrawn or the layout looser.
