@@ -18,7 +18,7 @@
 - Color names ignore case and extra spaces. A model's letters are A to Z and a to z, and their case matters.
 - A short row ends in empty places, and a layer may be empty. A space in a row, a blank line between two rows and a model with no cubes are refused.
 - Staying in stock comes first, and then leaving few cubes and sections loose. After that, bridging one stud's length of joint is worth one more brick.
-- Of two largest sections, the one that starts in the lowest layer, row and column is the main one. Loose sections are listed largest first.
+- Of two largest sections, the one that starts in the lowest layer, row and column is the main one. Loose sections are listed largest first, with ties broken the same way, and each is named by that starting cube.
 - A hidden brick takes the color that has the most to spare. In the diagrams, a color that has no letter in the model gets a number.
 - When the search gives up, it lists the bricks that its last try lacked. Fewer might do.
 - The same files, seed and effort always give the same plan.

@@ -59,11 +59,21 @@ A stock has a count, a size and a color on each line. In either file, `#` starts
 It covers each layer, reworks patches until the bricks fit the stock, retries the layers around loose sections, and then tidies the joints. It isn't exhaustive, so it can miss a plan or a way to attach a section, mostly when there's hardly a brick to spare. `--effort 10` searches up to ten times as long, and `--seed 2` makes other choices. A few thousand cubes take about a second at most, and a million take 15 to 40 seconds.
 
 ## What's proved, and what's tested
-The search itself isn't proved. **Every plan is checked before it's printed,** and that check is proved to pass only a plan in which:
+The proofs start from the model and the stock as they were read, and stop at the sections that are handed over to be written out.
+
+The search itself isn't proved. **Every plan is checked at run time, before it's printed,** and the command stops with a panic if the search got one wrong. That check is proved to pass a plan exactly when:
 - Every cube is in exactly one brick, and no brick sticks out of the model.
-- Every cube with a face in the open air has the color that you drew.
+- Every visible cube has the color that you drew. A cube is visible if a path of empty places leads outside from one of its faces, so the walls of every sealed hollow are hidden.
 - No kind of brick is used more often than the stock holds it, whichever way it's turned.
 
-It's also **proved** that two bricks are labeled as one section exactly when a chain of overlaps between adjacent layers joins them.
+These are **proved** too:
+- The sections hold each brick of the checked plan once, and no other bricks. Two bricks are in one section exactly when a chain of overlaps between adjacent layers joins them.
+- The section with the most cubes comes first, and of two equal ones, the one that starts earlier.
+- A printed plan counts as holding together exactly when such a chain joins every two of its bricks.
+- The stock is only called too small when no plan at all keeps the three rules above, and the cubes and studs are then counted correctly. A stock with enough studs may have no plan either, and then the search gives up.
 
-These are **only tested:** reading the files, printing the diagrams and the lists of bricks and loose sections, counting studs for "the stock is too small", and that the search finds a plan, staggers its joints, uses spare colors and attaches what it can.
+These are **only tested:**
+- Reading the files, the wording of messages, and the number of each exit code.
+- Writing the plan out: the key, the diagrams with their dots and `!` marks, and the lists of bricks and loose sections. Separate code reads all of those back and compares them with the bricks, up to row and column 1,000.
+- That the search finds a plan, staggers its joints, uses spare colors and attaches what it can, and that it says so when it gives up.
+- That a seed always gives the same plan, that another may give another, and that more effort gives each stage of the search more work.
