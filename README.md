@@ -61,7 +61,7 @@ It covers each layer, reworks patches until the bricks fit the stock, retries th
 ## What's proved, and what's tested
 The proofs start from the model and the stock as they were read, and stop at the sections that are handed over to be written out.
 
-The search itself isn't proved. **Every plan is checked at run time, before it's printed,** and the command stops with a panic if the search got one wrong. That check is proved to pass a plan exactly when:
+The search itself isn't proved. **Every plan is checked at run time, before it's printed,** and one that fails is never printed. That check is proved to pass a plan exactly when:
 - Every cube is in exactly one brick, and no brick sticks out of the model.
 - Every visible cube has the color that you drew. A cube is visible if a path of empty places leads outside from one of its faces, so the walls of every sealed hollow are hidden.
 - No kind of brick is used more often than the stock holds it, whichever way it's turned.

@@ -69,8 +69,10 @@ fn lay_out(grid: Grid, stock: Stock, seed: Int, effort: Effort) -> Search {
 
 fn missing_from(stock: Stock, bricks: [Brick]) -> Map<Kind, Int> {
   claim every kind: Kind {
-    (result.get(kind) else 0)
-      == max(bricks.count(brick => validity.is_of(brick, kind)) - stock.count(kind), 0)
+    (result.get(kind) else 0) == max(
+      bricks.count(brick => validity.is_of(brick, kind)) - (stock.counts.get(kind) else 0),
+      0,
+    )
   }
 
   var missing = Map<Kind, Int>()
