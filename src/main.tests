@@ -107,3 +107,17 @@ test "a reader that goes away ends the tool with 141" with scenarios {
     expect process.wait_for_exit(1m) == 141
   })
 }
+
+test "a color is found in the stock, however each file types its name" with scenarios {
+  (drawn, held) = each(
+    ("grün", "gru\u{308}n"),
+    ("weiß", "WEISS"),
+    ("light gray", "light\u{a0}gray"),
+    ("\u{3000}赤", "赤"),
+    ("red", "red\u{200b}"),
+  )
+  with_files("C\nC = {drawn}", "1 1x1 {held}", () => {
+    result = run_command("model stock")
+    expect result.stderr == "" and result.exit_code == 0
+  })
+}
