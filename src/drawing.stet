@@ -45,7 +45,7 @@ fn define(edit palette: Map<Char, Color>, line: Line, symbol: Str, name: Str) {
 
   letter = Char(symbol[0])
   if palette.has(letter) { fail line.mistake("{letter} already stands for a color") }
-  palette[letter] = line.color(name.words().list())
+  palette[letter] = line.color(name)
 }
 
 // A blank line between two rows could mean an empty row or a new layer, so it's refused.

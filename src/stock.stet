@@ -1,4 +1,5 @@
 // The box of bricks, and the file that lists them.
+import unicode
 import ./model { Color }
 import ./syntax { Line }
 
@@ -24,7 +25,7 @@ pub fn Stock.count(self, kind: Kind) -> Count { @counts.get(kind) else 0 }
 pub fn parse(file: Str) -> Stock {
   var counts = Map<Kind, Count>()
   for line in syntax.lines(file) {
-    words = line.text.words().list()
+    words = unicode.words(line.text)
     if words.is_empty() { continue }
     if words.size < 3 {
       fail line.mistake("expected a count, a size and a color, as in 12 2x4 red")
@@ -32,7 +33,8 @@ pub fn parse(file: Str) -> Stock {
 
     count = whole_number(words[0]) else fail line.mistake("expected a count first, such as 12")
     shape = parse_shape(words[1]) else fail line.mistake("expected a size second, such as 2x4")
-    edit total = counts.get_or_insert(Kind { color: line.color(words[2..]), shape }, 0)
+    color = line.color(words[2..].join(" "))
+    edit total = counts.get_or_insert(Kind { color, shape }, 0)
     total = total.checked_add(count) else fail line.mistake("that's too many bricks to count")
   }
 

@@ -24,12 +24,13 @@ pub fn lines(file: Str) -> List<Line> {
 }
 
 // Both files spell a color this way, so that "Light  Gray" in one is "light gray" in the other.
-pub fn Line.color(self, words: [Str]) -> Color {
-  name = unicode.lower(words.join(" "))
-  if name.is_empty() { fail @mistake("the color's name is missing") }
-  if name.char_list().any(c => c.is_unsafe_to_print()) {
+pub fn Line.color(self, typed: Str) -> Color {
+  if typed.char_list().any(c => c.is_unsafe_to_print() and not c.is_space()) {
     fail @mistake("the color's name has a control character")
   }
 
+  visible = unicode.split_where(typed, unicode.is_default_ignorable).join("")
+  name = unicode.name_key(unicode.words(visible).join(" "))
+  if name.is_empty() { fail @mistake("the color's name is missing") }
   name
 }
