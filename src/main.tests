@@ -121,3 +121,16 @@ test "a color is found in the stock, however each file types its name" with scen
     expect result.stderr == "" and result.exit_code == 0
   })
 }
+
+test "a line that ends in a bare CR doesn't swallow the next" with scenarios {
+  (layers, box, place) = each(
+    ("RR\n---\rRR\r", "2 1x2 red", "model:5"),
+    ("RR", "1 1x1 red\r1 1x2 red\r", "stock:1"),
+    ("RR", "# my box\r1 1x2 red\r", "stock:1"),
+  )
+  with_files(layers, box, () => {
+    stderr =
+      "bricks: {place}: a line has to end in LF or CR LF, and this has another kind of break\n"
+    expect run_command("model stock") == CommandResult { exit_code: 2, stderr }
+  })
+}
