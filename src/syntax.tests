@@ -43,3 +43,26 @@ test "the two files agree on a color just when a reader would" (seed: Int) {
     }
   }
 }
+
+// Ends one of the lines in each way that an editor may show as a break.
+fn with_odd_break(lines: [Str]) -> Text {
+  at = each(1..lines.size)
+  ending = each("\r", "\u{b}", "\u{c}", "\u{85}", "\u{2028}", "\u{2029}", "\n\r", "\r\r\n")
+  lines[..at].join("\n") + ending + lines[at..].join("\n")
+}
+
+test "however a line ends, a model is read whole or refused" {
+  model = ["# a", "R = red", "B = blue # b", "--- c", "RB # d", "BR", "# e", "RR", "---", "B"]
+  found = drawing.parse(with_odd_break(model)) catch _ { return }
+  expect found.model.cubes == drawing.parse(model.join("\n")).model.cubes
+}
+
+test "however a line ends, a stock is read whole or refused" {
+  box = ["# a", "1 1x1 red", "2 1x2 red # b", "3 1x3 blue"]
+  found = stock.parse(with_odd_break(box)) catch _ { return }
+  expect found == stock.parse(box.join("\n"))
+}
+
+test "a stray break beside an LF hides nothing, so it's allowed" {
+  expect stock.parse("1 1x1 red\r\r\n\u{c}\n\r1 1x2 red\r") == stock.parse("1 1x1 red\n1 1x2 red")
+}
