@@ -17,6 +17,7 @@
 - Every brick is one layer tall, and may be turned, so 2x4 and 4x2 are one kind. Stock lines for one kind add up.
 - Color names ignore case, extra spaces of any kind, invisible characters and how an accent was typed. They're printed in that one spelling, so Weiß is weiss. Turkish's I and İ don't match its ı and i.
 - A model's letters are A to Z and a to z, and their case matters.
+- A line ends in LF or CR LF. Any other line break inside one, such as a bare CR, is refused.
 - A short row ends in empty places, and a layer may be empty. A space in a row, a blank line between two rows and a model with no cubes are refused.
 - Staying in stock comes first, and then leaving few cubes and sections loose. After that, bridging one stud's length of joint is worth one more brick.
 - Of two largest sections, the one that starts in the lowest layer, row and column is the main one. Loose sections are listed largest first, with ties broken the same way, and each is named by that starting cube.

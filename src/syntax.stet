@@ -14,6 +14,11 @@ pub fn Line.mistake(self, message: Str) -> Mistake { Mistake { line_number: @num
 pub fn lines(file: Str) -> List<Line> {
   var kept = List<Line>()
   for index, line in file.trim_prefix("\u{feff}").lines() {
+    if unicode.trim(line).chars.any(is_line_break) {
+      message = "a line has to end in LF or CR LF, and this has another kind of break"
+      fail Mistake { line_number: index + 1, message }
+    }
+
     (text, comment) = line.cut('#')
     if comment is none or not text.is_blank() {
       kept.push(Line { number: index + 1, text: text.trim_end() })
@@ -22,6 +27,8 @@ pub fn lines(file: Str) -> List<Line> {
 
   kept
 }
+
+fn is_line_break(c: Char) -> Bool { c is '\n'..='\r' | '\u{85}' | '\u{2028}' | '\u{2029}' }
 
 // Both files spell a color this way, so that "Light  Gray" in one is "light gray" in the other.
 pub fn Line.color(self, typed: Str) -> Color {
