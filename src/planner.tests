@@ -95,3 +95,14 @@ test "a hidden brick that's lacking is listed in a color of the model" {
   one_more = Map.of_pairs([(Kind { color: "red", shape: Shape(1, 1) }, 1)])
   expect refusal(block, "0 1x1 gray\n26 1x1 red\n1 4x4 pink") == :not_found(one_more)
 }
+
+fn red_block(layers: Int, rows: Int, columns: Int) -> Text {
+  layer = "{"R".repeat(columns)} ".repeat(rows)
+  "{layer}/".repeat(layers)
+}
+
+test "a plain block is planned from a box of one brick" {
+  set_time_limit(120s)
+  expect planned(red_block(2, 6, 8), "999 4x6 red").size == 4
+  expect planned(red_block(10, 20, 20), "999 2x4 red").size == 500
+}
