@@ -106,3 +106,17 @@ test "a plain block is planned from a box of one brick" {
   expect planned(red_block(2, 6, 8), "999 4x6 red").size == 4
   expect planned(red_block(10, 20, 20), "999 2x4 red").size == 500
 }
+
+// The block is a band of bricks that lie one way, and then maybe a band that lie the other way.
+test "any block that one kind of brick fills is planned, with or without bricks to spare" {
+  set_time_limit(120s)
+  var rng = random.new(each(0..12))
+  (short, long) = [(1, 6), (2, 3), (2, 4), (2, 6), (4, 6)][rng.below(5)]
+  across = short * long / short.gcd(long) * rng.between(1, 4)
+  along = short * rng.between(1, 6) + long * rng.below(2)
+  (rows, columns) = if rng.chance(0.5) { (across, along) } else { (along, across) }
+  layers = rng.between(1, 3)
+  needed = layers * rows * columns / (short * long)
+  box = "{needed * rng.between(1, 2)} {short}x{long} red"
+  expect planned(red_block(layers, rows, columns), box).size == needed
+}
