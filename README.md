@@ -56,7 +56,7 @@ A stock has a count, a size and a color on each line. In either file, `#` starts
 | 4 | The plan couldn't be written. |
 
 ## The search
-It covers each layer, reworks patches until the bricks fit the stock, retries the layers around loose sections, and then tidies the joints. It isn't exhaustive, so it can miss a plan or a way to attach a section, mostly when there's hardly a brick to spare. `--effort 10` searches up to ten times as long, and `--seed 2` makes other choices. A few thousand cubes take about a second at most, and a million take 15 to 40 seconds.
+It covers each layer, and reworks a few bricks at a time until they fit the stock. Where that fails, it covers that part of the layer again by backtracking. It then retries the layers around loose sections, and tidies the joints. It isn't exhaustive, so it can miss a plan or a way to attach a section, mostly when there's hardly a brick to spare or the stock has only one or two sizes. `--effort 10` searches up to ten times as long, and `--seed 2` makes other choices. A few thousand cubes take about a second at most, and a million take 15 to 40 seconds.
 
 ## What's proved, and what's tested
 The proofs start from the model and the stock as they were read, and stop at the sections that are handed over to be written out.

@@ -9,6 +9,7 @@ import ./search/grid { Grid }
 import ./search/layout { Layout }
 import ./search/paint
 import ./search/polish { polish }
+import ./search/retile { retile_overdrawn }
 import ./search/state { Search }
 import ./search/supply { Supply }
 import ./shortage { Shortage, has_no_plan }
@@ -59,6 +60,7 @@ fn lay_out(grid: Grid, stock: Stock, seed: Int, effort: Effort) -> Search {
   var state = Search { layout, rng }
   work = effort * (base_work + work_per_cube * grid.cubes.size)
   balance(edit state, grid, work)
+  if state.layout.supply.overdraft > 0 { retile_overdrawn(edit state, grid, work) }
   if state.layout.supply.overdraft == 0 {
     attach_sections(edit state, grid, work)
     polish(edit state, grid, effort * (base_polish + polish_per_cube * grid.cubes.size))

@@ -60,6 +60,11 @@ pub fn Supply.surcharge(self, need: Need) -> Int {
   for_color + @pools[@shape_pool(need)].surcharge()
 }
 
+pub fn Supply.is_overdrawn(self, need: Need) -> Bool {
+  (@color_pool(need) is some(pool) and @pools[pool].is_overdrawn())
+    or @pools[@shape_pool(need)].is_overdrawn()
+}
+
 pub fn Supply.draw(edit self, need: Need, user: Int) {
   for index in [@color_pool(need), @shape_pool(need)] {
     edit pool = @pools[index else continue]
