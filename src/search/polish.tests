@@ -1,7 +1,11 @@
 import random
+import ../samples { model_of }
+import ../stock
 import ./attach { attach_sections }
 import ./fixtures { covered, piece_sizes }
+import ./layout { Layout, Piece }
 import ./looseness { total_looseness }
+import ./supply { Need, Supply }
 
 test "a scrambled wall is brought back to a running bond" {
   (grid, layout) = covered("RRRRRRRR/RRRRRRRR", "16 1x4 red\n16 1x2 red\n16 1x1 red")
@@ -20,6 +24,20 @@ test "a brick isn't saved by leaving an overhang in the air" {
   polish(edit search, grid, 2000)
   expect search.layout.owners[5] == search.layout.owners[6]
   expect search.layout.owners[10] == search.layout.owners[11]
+}
+
+// The 1x23 would bridge so many joints that it would pay for the 1x1 that it needs beside it.
+test "a brick that isn't in stock isn't used, however much it would gain" {
+  grid = Grid(model_of(["B", "R", "B"].map(letter => letter.repeat(24)).join("/")))
+  var layout = Layout(grid, Supply(stock.parse("24 1x2 blue\n12 1x2 red\n1 1x23 red"), grid))
+  for corner in 0..grid.cubes.size by 2 {
+    need = Need { shape: 1, color: grid.cubes[corner].color }
+    layout.lay(grid, Piece { corner, rows: 1, columns: 2, need })
+  }
+
+  var search = Search { layout, rng: random.new(1) }
+  polish(edit search, grid, 5000)
+  expect search.layout.pieces == layout.pieces
 }
 
 // The larger bricks are scarce, so many moves overdraw the stock.
