@@ -71,6 +71,7 @@ These are **proved** too:
 - The section with the most cubes comes first, and of two equal ones, the one that starts earlier.
 - A printed plan counts as holding together exactly when such a chain joins every two of its bricks.
 - The stock is only called too small when no plan at all keeps the three rules above, and the cubes and studs are then counted correctly. A stock with enough studs may have no plan either, and then the search gives up.
+- It's only said to have given up when the stock has enough studs, and its last try used more of some brick than the stock holds.
 
 These are **only tested:**
 - Reading the files, the wording of messages, and the number of each exit code.

@@ -39,6 +39,11 @@ pub fn plan(model: Model, stock: Stock, seed: Int = 1, effort: Effort = 1) -> Li
       and every each in shortages { shortage.is_real(each, model, stock) }
   }
 
+  claim if fails Refusal.not_found(_) {
+    shortage.has_enough_studs(model, stock)
+      and any search(_, _, _, _) returned bricks { not validity.stay_in_stock(bricks, stock) }
+  }
+
   shortages = shortage.find(model, stock)
   if not shortages.is_empty() { fail Refusal.too_few_studs(shortages) }
 
@@ -76,6 +81,8 @@ fn missing_from(stock: Stock, bricks: [Brick]) -> Map<Kind, Int> {
       0,
     )
   }
+
+  claim every _, count in result { count > 0 }
 
   var missing = Map<Kind, Int>()
   for kind, used in validity.tally(bricks) {

@@ -20,6 +20,10 @@ pub spec fn is_real(shortage: Shortage, model: Model, stock: Stock) -> Bool {
     and shortage.studs < shortage.cubes
 }
 
+pub spec fn has_enough_studs(model: Model, stock: Stock) -> Bool {
+  every color: Color? { studs_held(color, stock) >= cubes_needing(color, model) }
+}
+
 spec fn cubes_needing(color: Color?, model: Model) -> Int {
   model.cubes.entry_list()
     .count(cube => color is none or (color == cube.value and can_be_seen(cube.key, model.cubes)))
