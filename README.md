@@ -69,12 +69,12 @@ The search itself isn't proved. **Every plan is checked at run time, before it's
 These are **proved** too:
 - The sections hold each brick of the checked plan once, and no other bricks. Two bricks are in one section exactly when a chain of overlaps between adjacent layers joins them.
 - The section with the most cubes comes first, and of two equal ones, the one that starts earlier.
-- A printed plan counts as holding together exactly when such a chain joins every two of its bricks.
+- Once a plan is printed, the exit code is 0 if such a chain joins every two of its bricks, and 1 if not. A run that fails to read its files, find a plan or write it out never exits with 0 or 1.
 - The stock is only called too small when no plan at all keeps the three rules above, and the cubes and studs are then counted correctly. A stock with enough studs may have no plan either, and then the search gives up.
 - It's only said to have given up when the stock has enough studs, and its last try used more of some brick than the stock holds.
 
 These are **only tested:**
-- Reading the files, the wording of messages, and the number of each exit code.
+- Reading the files, the wording of messages, and which exit code each failure gets.
 - Writing the plan out: the key, the diagrams with their dots and `!` marks, and the lists of bricks and loose sections. Separate code reads all of those back and compares them with the bricks, up to row and column 1,000.
 - That the search finds a plan, staggers its joints, uses spare colors and attaches what it can, and that it says so when it gives up.
 - That a seed always gives the same plan, that another may give another, and that more effort gives each stage of the search more work.

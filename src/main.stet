@@ -52,6 +52,7 @@ table Outcome    | exit_code: u8 {
 }
 
 type Failure { outcome: Outcome, messages: List<Text> }
+  claim @outcome is :bad_input | :no_plan | :output_lost
 
 fn bad_input(message: Str) -> Failure { Failure { outcome: :bad_input, messages: [message] } }
 
@@ -79,6 +80,8 @@ fn describe(shortage: Shortage) -> Text {
 }
 
 fn run(options: Options) -> Outcome {
+  // The plan that's printed is the one that's judged.
+  claim planner.plan.calls.size <= 1
   claim before planner.plan(_, _, seed, effort) {
     seed == options.seed and effort == options.effort
   }
@@ -108,6 +111,12 @@ fn run(options: Options) -> Outcome {
 }
 
 fn main() -> u8 {
+  claim every run(_) returned outcome {
+    result == if outcome == :holds_together { 0 } else { 1 }
+  }
+
+  claim if run failed _ { 2 <= result <= 4 }
+
   options = cli.read<Options>("bricks") catch e { return cli.report(e) }
   outcome = run(options) catch failure {
     for message in failure.messages { io.print_error("bricks: {message}") }
