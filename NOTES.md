@@ -4,6 +4,8 @@
 - **Is the underside visible?** Taken as yes, since a sculpture can be picked up. The walls of a hollow that's sealed on every side are taken as hidden.
 - **Is there a baseplate?** Taken as no, since only overlap between layers attaches bricks. Two towers that stand side by side are two sections.
 - **Which sections are "loose"?** Taken as all but the one with the most cubes.
+- **Should large bricks get a shorter search?** Taken as no, since the spec asks for attachment and sets no time limit. Counting work by studs in place of moves made slow cases up to seven times faster, but left one more section loose in some.
+- **Should these likely slips be refused?** They're read as written. `gray #1` and `gray #2` are one color, since `#` starts a comment. A row typed as `---RR` starts a layer. `2 1x4 red, 3 1x2 blue` on one line is two bricks of one oddly named color.
 
 ## Rules that must always hold
 1. Every cube of my model is in exactly one brick, and no brick sticks out of the model.

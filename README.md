@@ -54,9 +54,12 @@ A stock has a count, a size and a color on each line. In either file, `#` starts
 | 2 | An argument or a file is wrong. |
 | 3 | There's no plan: the stock has too few studs, or the search gave up. The message says which. |
 | 4 | The plan couldn't be written. |
+| 141 | The plan's reader went away, as with `\| head`. |
 
 ## The search
-It covers each layer, and reworks a few bricks at a time until they fit the stock. Where that fails, it covers that part of the layer again by backtracking. It then retries the layers around loose sections, and tidies the joints. It isn't exhaustive, so it can miss a plan or a way to attach a section, mostly when there's hardly a brick to spare or the stock has only one or two sizes. `--effort 10` searches up to ten times as long, and `--seed 2` makes other choices. A few thousand cubes take about a second at most, and a million take 15 to 40 seconds.
+It covers each layer, and reworks a few bricks at a time until they fit the stock. Where that fails, it covers that part of the layer again by backtracking. It then retries the layers around loose sections, and tidies the joints. It isn't exhaustive, so it can miss a plan or a way to attach a section, mostly when there's hardly a brick to spare or the stock has only one or two sizes. `--effort 10` searches up to ten times as long, and `--seed 2` makes other choices.
+
+With bricks of up to 2x8, a few thousand cubes take up to three seconds, and a million take 15 seconds to a minute. Larger bricks are slower, above all when something can't be attached: a single layer of a thousand or two cubes takes about 10 seconds with bricks of up to 16x16, and 20 with a 32x32.
 
 ## What's proved, and what's tested
 The proofs start from the model and the stock as they were read, and stop at the sections that are handed over to be written out.
