@@ -1,11 +1,7 @@
 # Notes
 
 ## Open questions
-- **Is the underside visible?** Taken as yes, since a sculpture can be picked up. The walls of a hollow that's sealed on every side are taken as hidden.
-- **Is there a baseplate?** Taken as no, since only overlap between layers attaches bricks. Two towers that stand side by side are two sections.
-- **Which sections are "loose"?** Taken as all but the one with the most cubes.
-- **Should large bricks get a shorter search?** Taken as no, since the spec asks for attachment and sets no time limit. Counting work by studs in place of moves made slow cases up to seven times faster, but left one more section loose in some.
-- **Should these likely slips be refused?** They're read as written. `gray #1` and `gray #2` are one color, since `#` starts a comment. A row typed as `---RR` starts a layer. `2 1x4 red, 3 1x2 blue` on one line is two bricks of one oddly named color.
+None.
 
 ## Rules that must always hold
 1. Every cube of my model is in exactly one brick, and no brick sticks out of the model.
@@ -16,6 +12,9 @@
 6. I'm only told that my stock is too small when it really is. A search that gives up says so.
 
 ## Other rules
+- The underside is visible. The walls of a hollow that's sealed on every side are hidden.
+- No baseplate is assumed, so two towers that stand side by side are two sections.
+- All sections but the one with the most cubes are loose.
 - Every brick is one layer tall, and may be turned, so 2x4 and 4x2 are one kind. Stock lines for one kind add up.
 - Color names ignore case, extra spaces of any kind, invisible characters and how an accent was typed. They're printed in that one spelling, so Weiß is weiss. Turkish's I and İ don't match its ı and i.
 - A model's letters are A to Z and a to z, and their case matters.
@@ -24,5 +23,6 @@
 - Staying in stock comes first, and then leaving few cubes and sections loose. After that, bridging one stud's length of joint is worth one more brick.
 - Of two largest sections, the one that starts in the lowest layer, row and column is the main one. Loose sections are listed largest first, with ties broken the same way, and each is named by that starting cube.
 - A hidden brick takes the color that has the most to spare. In the diagrams, a color that has no letter in the model gets a number.
+- Large bricks get no shorter search than small ones, though it takes longer.
 - When the search gives up, it lists the bricks that its last try lacked. Fewer might do.
 - The same files, seed and effort always give the same plan.
