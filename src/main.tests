@@ -134,3 +134,21 @@ test "a line that ends in a bare CR doesn't swallow the next" with scenarios {
     expect run_command("model stock") == CommandResult { exit_code: 2, stderr }
   })
 }
+
+fn expect_refusal(model: Str, box: Str, message: Str) {
+  scenarios.run(main, autostart: false, files: [("model", model), ("stock", box)], () => {
+    stderr = "bricks: {message}\n"
+    expect run_command("model stock") == CommandResult { exit_code: 2, stderr }
+  })
+}
+
+test "a # in a color's name is refused" with scenarios {
+  (model, box, place) = each(
+    ("A = gray #1\nB = gray #2\n---\nAABB\n---\nAABB\n", "4 1x4 gray\n", "model:1"),
+    ("R = red\n---\nRRRR\n", "1 1x4 red\n2 1x4 red #spare\n", "stock:2"),
+    ("R = #ff0000\n---\nR\n", "1 1x1 red\n", "model:1"),
+    ("R = red\n---\nR\n", "1 1x1 #ff0000\n", "stock:1"),
+  )
+  message = "a color's name can't hold a #, and a comment needs a space after its #"
+  expect_refusal(model, box, "{place}: {message}")
+}
