@@ -1,5 +1,6 @@
 import random
 import ./drawing
+import ./samples { model_of }
 import ./stock
 
 // No two of these are the same color.
@@ -65,4 +66,40 @@ test "however a line ends, a stock is read whole or refused" {
 
 test "a stray break beside an LF hides nothing, so it's allowed" {
   expect stock.parse("1 1x1 red\r\r\n\u{c}\n\r1 1x2 red\r") == stock.parse("1 1x1 red\n1 1x2 red")
+}
+
+// Characters that aren't spaces, though some can't be seen.
+const marks = chars_where(c => c is '!'..='~' | 'é' | '赤') + invisibles
+
+test "after a color, a # starts a comment if a space or nothing follows, and is refused if not" {
+  name = each("gray", "gray ", "gray\u{a0}", "gray 2 ")
+  rest = each("", "1", " # old", " #2")
+  for comment in ["#", "#\r"] + spaces.map(space => "#{space}{rest}") {
+    expect drawing.parse("---\nC = {name}{comment}\nC").palette
+      == drawing.parse("---\nC = {name}\nC").palette
+    expect stock.parse("\n1 1x1 {name}{comment}\n") == stock.parse("1 1x1 {name}")
+  }
+
+  for mark in marks {
+    typed = "{name}#{mark}{rest}"
+    expect drawing.parse("---\nC = {typed}\nC") fails Mistake { line_number: some(2), .. }
+    expect stock.parse("\n1 1x1 {typed}\n") fails Mistake { line_number: some(2), .. }
+  }
+}
+
+test "names that end differently are never read as one color, whatever sign is in them" {
+  stem = each("gray", "gray ") + "{each(marks)}"
+  model = "A = {stem}1\nB = {stem}2\n---\nAB"
+  expect drawing.parse(model) fails Mistake { .. }
+    or Set.of(drawing.parse(model).palette.values()).size == 2
+
+  box = "1 1x1 {stem}1\n1 1x1 {stem}2"
+  expect stock.parse(box) fails Mistake { .. } or stock.parse(box).counts.size == 2
+}
+
+test "a comment needs no space on a line that names no color" {
+  comment = each("#", " #") + "{each(marks)} = 2 1x2 #blue"
+  model = "{comment}\nR = red\n---{comment}\nR.{comment}\n{comment}\n.R\n--- z = 2{comment}\nR"
+  expect drawing.parse(model).model.cubes == model_of("R. .R/R").cubes
+  expect stock.parse("{comment}\n\u{a0}{comment}\n1 1x1 red") == stock.parse("1 1x1 red")
 }
