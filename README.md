@@ -21,6 +21,9 @@ A stock has a count, a size and a color on each line. In either file, `#` starts
     2 1x2 red
     5 1x1 blue
 
+Likely slips are refused, with the line's number:
+- A color's name can't hold a `#`. So on a line that names a color, the first `#` needs a space or the line's end after it, and `gray #1` is refused. But `gray # 1` is still gray with a comment, and so the same color as `gray # 2`.
+
 `tmp/bricks wall.model wall.stock` prints:
 
     Colors: R = red, B = blue

@@ -45,6 +45,7 @@ fn define(edit palette: Map<Char, Color>, line: Line, symbol: Str, name: Str) {
 
   letter = Char(symbol[0])
   if palette.has(letter) { fail line.mistake("{letter} already stands for a color") }
+  line.refuse_hash_in_name()
   palette[letter] = line.color(name)
 }
 

@@ -27,6 +27,7 @@ pub fn parse(file: Str) -> Stock {
   for line in syntax.lines(file) {
     words = unicode.words(line.text)
     if words.is_empty() { continue }
+    line.refuse_hash_in_name()
     if words.size < 3 {
       fail line.mistake("expected a count, a size and a color, as in 12 2x4 red")
     }

@@ -5,8 +5,8 @@ import ./model { Color }
 // Something wrong in a file. It has no line number if it's about the whole file.
 pub data Mistake { line_number: Int?, message: Text }
 
-// A line without its comment and its trailing spaces.
-pub data Line { number: Int, text: Str }
+// A line, cut at its first #. The text has lost its trailing spaces.
+pub data Line { number: Int, text: Str, comment: Str }
 
 pub fn Line.mistake(self, message: Str) -> Mistake { Mistake { line_number: @number, message } }
 
@@ -21,7 +21,7 @@ pub fn lines(file: Str) -> List<Line> {
 
     (text, comment) = line.cut('#')
     if comment is none or not text.is_blank() {
-      kept.push(Line { number: index + 1, text: text.trim_end() })
+      kept.push(Line { number: index + 1, text: text.trim_end(), comment: comment else "" })
     }
   }
 
@@ -29,6 +29,16 @@ pub fn lines(file: Str) -> List<Line> {
 }
 
 fn is_line_break(c: Char) -> Bool { c is '\n'..='\r' | '\u{85}' | '\u{2028}' | '\u{2029}' }
+
+// Whether a space of any kind, or the end of the line, sets this rest of a line off from its start.
+pub fn is_set_off(rest: Str) -> Bool { rest.first_chars(1).chars.all(c => c.is_space()) }
+
+// For a line that names a color, where "gray #1" and "gray #2" would otherwise both be gray.
+pub fn Line.refuse_hash_in_name(self) {
+  if not is_set_off(@comment) {
+    fail @mistake("a color's name can't hold a #, and a comment needs a space after its #")
+  }
+}
 
 // Both files spell a color this way, so that "Light  Gray" in one is "light gray" in the other.
 pub fn Line.color(self, typed: Str) -> Color {
