@@ -152,3 +152,11 @@ test "a # in a color's name is refused" with scenarios {
   message = "a color's name can't hold a #, and a comment needs a space after its #"
   expect_refusal(model, box, "{place}: {message}")
 }
+
+test "a row that begins with dashes is refused" with scenarios {
+  expect_refusal(
+    "R = red\n---\nRRRRR\n{each("---RR", "---top")}\nRRRRR\n",
+    "4 1x5 red\n2 1x2 red\n",
+    "model:4: in a row, . is an empty place, and after ---, a label needs a space before it",
+  )
+}
