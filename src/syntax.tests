@@ -103,3 +103,27 @@ test "a comment needs no space on a line that names no color" {
   expect drawing.parse(model).model.cubes == model_of("R. .R/R").cubes
   expect stock.parse("{comment}\n\u{a0}{comment}\n1 1x1 red") == stock.parse("1 1x1 red")
 }
+
+test "dashes start a layer before nothing, a comment or a space, and are refused otherwise" {
+  dashes = "-".repeat(each(3, 4, 6))
+  label = each("", "RR", "z = 2", " top", "---", "#top")
+  for rest in ["", "#{label}"] + spaces.map(space => "{space}{label}") {
+    expect drawing.parse("R = red\n---\nR\n{dashes}{rest}\nR").model.cubes == model_of("R/R").cubes
+  }
+
+  for mark in marks.filter(c => c != '-' and c != '#') {
+    line = "{dashes}{mark}{label}"
+    expect drawing.parse("{line}\nR = red\n---\nR") fails Mistake { line_number: some(1), .. }
+    expect drawing.parse("R = red\n---\nR\n{line}\nR") fails Mistake { line_number: some(4), .. }
+  }
+}
+
+test "a row with a dash in any of its places is refused, unless it's all dashes" {
+  var rows: List<Text> = [""]
+  for _ in 0..6 {
+    rows = rows.flat_map(row => ["R", ".", "-"].map(mark => "{row}{mark}"))
+    for row in rows.filter(typed => 0 < typed.count("-") < typed.size) {
+      expect drawing.parse("R = red\n---\nR\n{row}\nR") fails Mistake { line_number: some(4), .. }
+    }
+  }
+}
