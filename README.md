@@ -6,7 +6,7 @@
     tmp/bricks examples/duck.model examples/box.stock
 
 ## The two files
-A model gives a letter to each color, and then draws its layers from the bottom up, as seen from above. A line that begins with `---` starts a layer, and `.` is a place with no cube. This is wall.model:
+A model gives a letter to each color, and then draws its layers from the bottom up, as seen from above. A line of three or more dashes starts a layer, and may have a label. A `.` is a place with no cube. This is wall.model:
 
     R = red
     B = blue
@@ -23,6 +23,7 @@ A stock has a count, a size and a color on each line. In either file, `#` starts
 
 Likely slips are refused, with the line's number:
 - A color's name can't hold a `#`. So on a line that names a color, the first `#` needs a space or the line's end after it, and `gray #1` is refused. But `gray # 1` is still gray with a comment, and so the same color as `gray # 2`.
+- A layer's label needs a space before it, so `---RR` and `---top` are refused.
 
 `tmp/bricks wall.model wall.stock` prints:
 

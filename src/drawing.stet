@@ -8,6 +8,12 @@ pub fn parse(file: Str) -> Drawing {
   var palette = Map<Char, Color>(), layers = List<List<Line>>()
   for line in syntax.lines(file) {
     if line.text.starts_with("---") {
+      if not syntax.is_set_off(line.text.trim_start_chars("-")) {
+        fail line.mistake(
+          "in a row, . is an empty place, and after ---, a label needs a space before it"
+        )
+      }
+
       layers.push([])
     } else if line.text.cut('=') is (letter, some(name)) {
       define(edit palette, line, letter.trim(), name)
