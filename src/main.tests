@@ -160,3 +160,39 @@ test "a row that begins with dashes is refused" with scenarios {
     "model:4: in a row, . is an empty place, and after ---, a label needs a space before it",
   )
 }
+
+test "two kinds of brick on one line are refused" with scenarios {
+  expect_refusal(
+    "R = red\n---\nRRRR\n",
+    "2 1x4 red, 3 1x2 blue\n",
+    "stock:1: 1x2 is a second size, and each kind of brick needs its own line",
+  )
+}
+
+test "files that only come close to a slip are planned" with scenarios {
+  model = "#a post\nR = gray 2 # not #1\n------\nRR #foot\n--- RR\nRR\n--- z = 2\nRR\n---#top\nRR\n"
+  box = "#my box\n3 1x2 gray 2 # and 1 2x4 lost\n2 1x2 gray 2 #\n"
+  layers = List.filled_by(4, index => """
+    Layer {index + 1} of 4: 1 of 1x2 gray 2
+          1   2
+        ┌───────┐
+      1 │ R   R │
+        └───────┘
+    """)
+  stdout = """
+    Colors: R = gray 2
+    Layers are seen from above. A · is a bare stud of the layer below, and a ! marks a loose brick.
+
+    {layers.join("\n\n")}
+
+    Bricks used: 4
+      used  in stock  brick
+         4         5  1x2 gray 2
+
+    Loose sections: none
+
+    """
+  scenarios.run(main, autostart: false, files: [("model", model), ("stock", box)], () => {
+    expect run_command("model stock") == CommandResult { exit_code: 0, stdout }
+  })
+}
