@@ -38,3 +38,25 @@ test "a damaged file is read or refused" (position: u8, mark: Char) {
   stock = parse(file) catch _ { return }
   expect stock.counts.size <= 2
 }
+
+test "two entries on one line are refused, whatever parts them" (count: u16, a: Side, b: Side) {
+  parting = each(" ", ", ", ",", "; ", " and ", "\t", "\u{a0}", "")
+  second = "{count} {a}{each("x", "X")}{b}{each(" ", "\u{3000}", "\u{200b} ")}{each("blue", "")}"
+  first = "1 1x1 red\n2 1x4 light gray"
+  expect parse("{first}{parting}{second}") fails Mistake { line_number: some(2), .. }
+  expect parse("{first} # {parting}{second}") == parse(first)
+}
+
+test "a word can be in a color's name just when it can't be a size" {
+  var words: List<Text> = [""]
+  for _ in 0..5 {
+    words = words.flat_map(word => ["0", "2", "x", ","].map(mark => "{word}{mark}"))
+    for word in words {
+      for name in [word, "red {word}", "{word} red", "red, {word} dark"] {
+        expect parse("1 {word} red") fails Mistake { .. }
+          or parse("1 1x1 {name}") fails Mistake { line_number: some(1), .. }
+        expect parse("1 {word} red") succeeds or listed("1 1x1 {name}") == ["1 1x1 {name}"]
+      }
+    }
+  }
+}
