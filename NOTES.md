@@ -10,6 +10,7 @@ None.
 4. Bricks are in one section exactly when a chain of overlaps between adjacent layers joins them, and I'm told of every loose section.
 5. The diagrams and the list of bricks show the plan that was checked.
 6. I'm only told that my stock is too small when it really is. A search that gives up says so.
+7. A file with one of the three slips that README.md lists is refused with its line's number, and no other file is taken for one.
 
 ## Other rules
 - The underside is visible. The walls of a hollow that's sealed on every side are hidden.
@@ -17,6 +18,7 @@ None.
 - All sections but the one with the most cubes are loose.
 - Every brick is one layer tall, and may be turned, so 2x4 and 4x2 are one kind. Stock lines for one kind add up.
 - Color names ignore case, extra spaces of any kind, invisible characters and how an accent was typed. They're printed in that one spelling, so Weiß is weiss. Turkish's I and İ don't match its ı and i.
+- A size is looked for in that spelling of a stock's color, so an invisible character doesn't hide one. A model's color isn't checked for sizes.
 - A model's letters are A to Z and a to z, and their case matters.
 - A line ends in LF or CR LF. Any other line break inside one, such as a bare CR, is refused.
 - A short row ends in empty places, and a layer may be empty. A space in a row, a blank line between two rows and a model with no cubes are refused.

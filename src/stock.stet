@@ -35,6 +35,10 @@ pub fn parse(file: Str) -> Stock {
     count = whole_number(words[0]) else fail line.mistake("expected a count first, such as 12")
     shape = parse_shape(words[1]) else fail line.mistake("expected a size second, such as 2x4")
     color = line.color(words[2..].join(" "))
+    if unicode.words(color).first_where(word => parse_shape(word) is not none) is some(size) {
+      fail line.mistake("{size} is a second size, and each kind of brick needs its own line")
+    }
+
     edit total = counts.get_or_insert(Kind { color, shape }, 0)
     total = total.checked_add(count) else fail line.mistake("that's too many bricks to count")
   }
