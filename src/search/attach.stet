@@ -1,18 +1,11 @@
 // Finds the sections that aren't attached, and retries the layers around them.
-import graph { UnionFind }
 import ./balance { balance }
 import ./grid { Grid }
 import ./layout { Layout, Piece }
 import ./looseness { total_looseness }
 import ./rework { Change }
+import ./survey { Seam, seams_between, survey, survey_work }
 import ./state { Search }
-
-// Two cubes side by side, in different sections, that one brick could cover. Stacked cubes are
-// always attached, so the only way to join two sections is to cover a seam.
-data Seam { first: Int, last: Int }
-
-// Surveying this many cubes takes about as long as a move.
-const cubes_per_move = 40
 
 // Saving the layout and comparing with it takes about as long as this many surveys.
 const surveys_per_gamble = 10
@@ -50,7 +43,7 @@ fn go_back_if_looser(edit layout: Layout, grid: Grid, take earlier: List<Piece>)
 // Covers a seam whatever that cuts off, in the hope that what's cut off can be attached elsewhere.
 fn gamble(edit search: Search, grid: Grid, seam: Seam, work: Int) {
   saved = copy search.layout
-  search.work_done += grid.cubes.size.ceil_div(cubes_per_move) * surveys_per_gamble
+  search.work_done += survey_work(grid) * surveys_per_gamble
   _ = search.rework(grid, seam.first, seam.last) else return
   balance(edit search, grid, work)
   if search.layout.supply.overdraft == 0 {
@@ -63,18 +56,17 @@ fn gamble(edit search: Search, grid: Grid, seam: Seam, work: Int) {
 
 fn retry_seams(edit search: Search, grid: Grid, work: Int) {
   limit = search.work_done + work
-  survey_work = grid.cubes.size.ceil_div(cubes_per_move)
   var repayment_work = 0
   while search.work_done < limit {
     var sections = survey(search.layout, grid)
     var seams = seams_between(sections, grid)
     if seams.is_empty() { return }
-    search.work_done += survey_work
+    search.work_done += survey_work(grid)
     search.rng.shuffle(edit seams)
 
     // A large model with few seams goes over them several times, so that its survey pays off.
     var has_gained = false
-    for turn in 0..max(seams.size, survey_work / (10 * moves_per_trial)) {
+    for turn in 0..max(seams.size, survey_work(grid) / (10 * moves_per_trial)) {
       if search.work_done >= limit { return }
       seam = seams[turn % seams.size]
       if sections.find(seam.first) == sections.find(seam.last) { continue }
@@ -86,31 +78,6 @@ fn retry_seams(edit search: Search, grid: Grid, work: Int) {
 
     if not has_gained { repayment_work += repayment_step }
   }
-}
-
-fn survey(layout: Layout, grid: Grid) -> UnionFind {
-  var sections = UnionFind()
-  for index, cube in grid.cubes {
-    if layout.owners[index] is some(corner) { _ = sections.union(index, corner) }
-    if cube.below is some(below) { _ = sections.union(index, below) }
-  }
-
-  sections
-}
-
-fn seams_between(sections: UnionFind, grid: Grid) -> List<Seam> {
-  labels = sections.labels(grid.cubes.size)
-  var seams = List<Seam>()
-  for first, cube in grid.cubes {
-    for neighbor in [cube.east, cube.south] {
-      last = neighbor else continue
-      if labels[first] != labels[last] and grid.can_share(first, last) {
-        seams.push(Seam { first, last })
-      }
-    }
-  }
-
-  seams
 }
 
 fn retry(edit search: Search, grid: Grid, seam: Seam, repayment_work: Int) {
