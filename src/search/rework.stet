@@ -1,4 +1,4 @@
-// The search's one move: force a piece into a layer, and cover again whatever that lays bare.
+// The search's main move: force a piece into a layer, and cover again whatever that lays bare.
 import random { Rng }
 import ./cover { best_piece }
 import ./grid { Grid }
@@ -42,6 +42,29 @@ fn place_over(grid: Grid, first: Int, last: Int, footprint: Footprint, edit rng:
   var corner = first
   for _ in 0..rng.below(row_choices) { corner = try grid.cubes[corner].north }
   for _ in 0..rng.below(column_choices) { corner = try grid.cubes[corner].west }
+  fit(grid, corner, footprint, _ => true)
+}
+
+// Changes the layer at random so that a larger piece covers all of this one. The two are flush on
+// two sides, so that the larger lines up with the pieces nearby. Returns none, with nothing
+// changed, if it finds no such piece.
+pub fn enlarge(edit layout: Layout, grid: Grid, piece: Piece, edit rng: Rng) -> Change? {
+  for _ in 0..placing_tries {
+    footprint = layout.footprints[rng.below(layout.footprints.size)]
+    larger = place_around(grid, piece, footprint, edit rng) else continue
+    return force(edit layout, grid, larger, edit rng)
+  }
+
+  none
+}
+
+fn place_around(grid: Grid, piece: Piece, footprint: Footprint, edit rng: Rng) -> Piece? {
+  (more_rows, more_columns) = (footprint.rows - piece.rows, footprint.columns - piece.columns)
+  if more_rows < 0 or more_columns < 0 or more_rows + more_columns == 0 { return none }
+
+  var corner = piece.corner
+  for _ in 0..more_rows * rng.below(2) { corner = try grid.cubes[corner].north }
+  for _ in 0..more_columns * rng.below(2) { corner = try grid.cubes[corner].west }
   fit(grid, corner, footprint, _ => true)
 }
 

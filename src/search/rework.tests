@@ -36,3 +36,26 @@ test "moves that lead back to the start cost nothing in all" {
 
   expect returns > 10
 }
+
+test "a piece is enlarged in each direction, flush with its own sides" {
+  (grid, start) = covered("RRRRRR ".repeat(6), "9 2x2 red\n1 2x4 pink")
+  middle = start.piece_at(14) else panic("the model is covered")
+  var rng = random.new(1), seen = Set<(Int, Int, Int)>()
+  for _ in 0..50 {
+    var layout = copy start
+    expect enlarge(edit layout, grid, middle, edit rng) is not none
+    expect not layout.owners.has(none)
+    if layout.piece_at(14) is some(larger) {
+      seen.add((larger.corner, larger.rows, larger.columns))
+    }
+  }
+
+  expect seen.keys().sorted() == [(2, 4, 2), (12, 2, 4), (14, 2, 4), (14, 4, 2)]
+}
+
+test "a piece that no larger one can cover is left alone" {
+  (grid, start) = covered(each("RRRRRRRR", "RRBB"), "9 1x4 red\n9 1x2 red\n9 1x2 blue")
+  first = start.piece_at(0) else panic("the model is covered")
+  var layout = copy start, rng = random.new(1)
+  expect enlarge(edit layout, grid, first, edit rng) is none and layout.pieces == start.pieces
+}
