@@ -44,6 +44,11 @@ pub fn Layout.laid_pieces(self) -> List<Piece> { @pieces.filter_map(piece => pie
 
 pub fn Layout.piece_at(self, cube: Int) -> Piece? { @pieces[try @owners[cube]] }
 
+// For a cube that's known to be covered.
+pub fn Layout.piece_over(self, cube: Int) -> Piece {
+  @piece_at(cube) else panic("no cube is bare between moves")
+}
+
 // The piece with this corner and footprint, if the model has its cubes, they're all allowed, and
 // one color will do for them.
 pub fn fit(grid: Grid, corner: Int, footprint: Footprint, is_allowed: fn(Int) -> Bool) -> Piece? {
