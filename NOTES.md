@@ -25,6 +25,7 @@ None.
 - Staying in stock comes first, and then leaving few cubes and sections loose. After that, bridging one stud's length of joint is worth one more brick.
 - Of two largest sections, the one that starts in the lowest layer, row and column is the main one. Loose sections are listed largest first, with ties broken the same way, and each is named by that starting cube.
 - A hidden brick takes the color that has the most to spare. In the diagrams, a color that has no letter in the model gets a number.
+- Every slab of two layers with even sides from 2 to 32 holds together in plenty of 2x4s and 2x2s, with the default seed and effort, in under 10 seconds.
 - Large bricks get no shorter search than small ones, though it takes longer.
 - When the search gives up, it lists the bricks that its last try lacked. Fewer might do.
 - The same files, seed and effort always give the same plan.

@@ -62,7 +62,7 @@ Likely slips are refused, with the line's number:
 | 141 | The plan's reader went away, as with `\| head`. |
 
 ## The search
-It covers each layer, and reworks a few bricks at a time until they fit the stock. Where that fails, it covers that part of the layer again by backtracking. It then retries the layers around loose sections, and tidies the joints. It isn't exhaustive, so it can miss a plan or a way to attach a section, mostly when there's hardly a brick to spare or the stock has only one or two sizes. `--effort 10` searches up to ten times as long, and `--seed 2` makes other choices.
+It covers each layer, and reworks a few bricks at a time until they fit the stock. Where that fails, it covers that part of the layer again by backtracking. It then retries the layers around loose sections. If some are still loose, it shifts bricks one after another across the layers, so that chains of bricks can join end to end, as they have to in a base of 2x4s and 2x2s. Last, it tidies the joints. It isn't exhaustive, so it can miss a plan or a way to attach a section, mostly when there's hardly a brick to spare or the stock has only one or two sizes. A two-layer base of 2x4s and 2x2s may be left loose if it's larger than about 40x40. `--effort 10` searches up to ten times as long, and `--seed 2` makes other choices.
 
 With bricks of up to 2x8, a few thousand cubes take up to three seconds, and a million take 15 seconds to a minute. Larger bricks are slower, above all when something can't be attached: a single layer of a thousand or two cubes takes about 10 seconds with bricks of up to 16x16, and 20 with a 32x32.
 
@@ -85,4 +85,5 @@ These are **only tested:**
 - Reading the files, the wording of messages, and which exit code each failure gets.
 - Writing the plan out: the key, the diagrams with their dots and `!` marks, and the lists of bricks and loose sections. Separate code reads all of those back and compares them with the bricks, up to row and column 1,000.
 - That the search finds a plan, staggers its joints, uses spare colors and attaches what it can, and that it says so when it gives up.
+- That each of the 136 slabs of two layers with even sides from 2 to 32 holds together in 2x4s and 2x2s, within 10 seconds, and that ragged bases hold together too.
 - That a seed always gives the same plan, that another may give another, and that more effort gives each stage of the search more work.

@@ -4,6 +4,7 @@ import ./brick { Brick }
 import ./model { Model }
 import ./search/attach { attach_sections }
 import ./search/balance { balance }
+import ./search/chase { chase_ends }
 import ./search/cover
 import ./search/grid { Grid }
 import ./search/layout { Layout }
@@ -68,6 +69,7 @@ fn lay_out(grid: Grid, stock: Stock, seed: Int, effort: Effort) -> Search {
   if state.layout.supply.overdraft > 0 { retile_overdrawn(edit state, grid, work) }
   if state.layout.supply.overdraft == 0 {
     attach_sections(edit state, grid, work)
+    chase_ends(edit state, grid, work)
     polish(edit state, grid, effort * (base_polish + polish_per_cube * grid.cubes.size))
   }
 

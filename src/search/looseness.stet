@@ -61,6 +61,17 @@ pub fn total_looseness(layout: Layout, grid: Grid) -> Int {
   measure(layout, grid, layout.laid_pieces()).looseness
 }
 
+// Whether the piece is attached to one other at most, and so holds nothing together.
+pub fn is_end(layout: Layout, grid: Grid, piece: Piece) -> Bool {
+  var first: Int? = none, has_second = false
+  each_attached(layout, grid, piece, other => {
+    first = first else other.corner
+    if first != other.corner { has_second = true }
+  })
+
+  not has_second
+}
+
 // Visits a piece once for each stud that attaches it to this one.
 fn each_attached(layout: Layout, grid: Grid, piece: Piece, visit: fn(Piece)) {
   piece.each_cube(grid, cube => {

@@ -29,3 +29,9 @@ test "a loose post is measured without walking the long wall beside it" {
   found = measure(layout, grid, layout.pieces[..2].filter_map(piece => piece))
   expect found.looseness == 2 + section_weight and found.pieces_visited < 10
 }
+
+test "a chain's first and last pieces are ends, and so is a piece on its own" {
+  (grid, layout) = covered("RRR.R/RRR", box)
+  ends = layout.laid_pieces().filter(piece => is_end(layout, grid, piece))
+  expect ends.map(piece => piece.corner) == [2, 3, 4]
+}
