@@ -85,5 +85,5 @@ These are **only tested:**
 - Reading the files, the wording of messages, and which exit code each failure gets.
 - Writing the plan out: the key, the diagrams with their dots and `!` marks, and the lists of bricks and loose sections. Separate code reads all of those back and compares them with the bricks, up to row and column 1,000.
 - That the search finds a plan, staggers its joints, uses spare colors and attaches what it can, and that it says so when it gives up.
-- That each of the 136 slabs of two layers with even sides from 2 to 32 holds together in 2x4s and 2x2s, within 10 seconds, and that ragged bases hold together too.
+- That each of the 136 slabs of two layers with even sides from 2 to 32 holds together in 2x4s and 2x2s, within 10 seconds, and that 24 ragged bases, each known to have such a plan, hold together too.
 - That a seed always gives the same plan, that another may give another, and that more effort gives each stage of the search more work.
