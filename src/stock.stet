@@ -25,25 +25,34 @@ pub fn Stock.count(self, kind: Kind) -> Count { @counts.get(kind) else 0 }
 pub fn parse(file: Str) -> Stock {
   var counts = Map<Kind, Count>()
   for line in syntax.lines(file) {
-    words = unicode.words(line.text)
-    if words.is_empty() { continue }
-    line.refuse_hash_in_name()
-    if words.size < 3 {
-      fail line.mistake("expected a count, a size and a color, as in 12 2x4 red")
-    }
-
-    count = whole_number(words[0]) else fail line.mistake("expected a count first, such as 12")
-    shape = parse_shape(words[1]) else fail line.mistake("expected a size second, such as 2x4")
-    color = line.color(words[2..].join(" "))
-    if unicode.words(color).first_where(word => parse_shape(word) is not none) is some(size) {
-      fail line.mistake("{size} is a second size, and each kind of brick needs its own line")
-    }
-
-    edit total = counts.get_or_insert(Kind { color, shape }, 0)
-    total = total.checked_add(count) else fail line.mistake("that's too many bricks to count")
+    (kind, count) = parse_line(line) else continue
+    add_count(edit counts.get_or_insert(kind, 0), count, line)
   }
 
   Stock { counts }
+}
+
+// Returns none for a blank line.
+pub fn parse_line(line: Line) -> (Kind, Count)? {
+  words = unicode.words(line.text)
+  if words.is_empty() { return none }
+  line.refuse_hash_in_name()
+  if words.size < 3 {
+    fail line.mistake("expected a count, a size and a color, as in 12 2x4 red")
+  }
+
+  count = whole_number(words[0]) else fail line.mistake("expected a count first, such as 12")
+  shape = parse_shape(words[1]) else fail line.mistake("expected a size second, such as 2x4")
+  color = line.color(words[2..].join(" "))
+  if unicode.words(color).first_where(word => parse_shape(word) is not none) is some(size) {
+    fail line.mistake("{size} is a second size, and each kind of brick needs its own line")
+  }
+
+  (Kind { color, shape }, count)
+}
+
+pub fn add_count(edit total: Count, count: Count, line: Line) {
+  total = total.checked_add(count) else fail line.mistake("that's too many bricks to count")
 }
 
 fn whole_number(digits: Str) -> Count? { Count.of(try digits.parse_digits(10)) }

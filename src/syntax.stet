@@ -1,4 +1,4 @@
-// What the model file and the stock file have in common.
+// What the model, the stock and the shop have in common as files.
 import unicode
 import ./model { Color }
 
@@ -40,7 +40,7 @@ pub fn Line.refuse_hash_in_name(self) {
   }
 }
 
-// Both files spell a color this way, so that "Light  Gray" in one is "light gray" in the other.
+// Every file spells a color this way, so that "Light  Gray" in one is "light gray" in another.
 pub fn Line.color(self, typed: Str) -> Color {
   if typed.char_list().any(c => c.is_unsafe_to_print() and not c.is_space()) {
     fail @mistake("the color's name has a control character")
