@@ -49,7 +49,7 @@ pub fn plan(model: Model, stock: Stock, seed: Int = 1, effort: Effort = 1) -> Li
   if not shortages.is_empty() { fail Refusal.too_few_studs(shortages) }
 
   bricks = search(model, stock, seed, effort)
-  missing = missing_from(stock, bricks)
+  missing = validity.missing_from(stock, bricks)
   if not missing.is_empty() { fail Refusal.not_found(missing) }
   if not validity.are_valid(bricks, model, stock) { panic("the search's bricks break a rule") }
   bricks
@@ -74,22 +74,4 @@ fn lay_out(grid: Grid, stock: Stock, seed: Int, effort: Effort) -> Search {
   }
 
   state
-}
-
-fn missing_from(stock: Stock, bricks: [Brick]) -> Map<Kind, Int> {
-  claim every kind: Kind {
-    (result.get(kind) else 0) == max(
-      bricks.count(brick => validity.is_of(brick, kind)) - (stock.counts.get(kind) else 0),
-      0,
-    )
-  }
-
-  claim every _, count in result { count > 0 }
-
-  var missing = Map<Kind, Int>()
-  for kind, used in validity.tally(bricks) {
-    if used > stock.count(kind) { missing[kind] = used - stock.count(kind) }
-  }
-
-  missing
 }

@@ -11,6 +11,14 @@ pub const price_form = "a price from 0 to 1000000 with at most two decimals, suc
 // Some bricks of one kind, and the price of each.
 pub data Lot { kind: Kind, price: Price, count: Count }
 
+pub spec fn count_of(lots: [Lot], kind: Kind) -> Int {
+  lots.sum(lot => if lot.kind == kind { lot.count } else { 0 })
+}
+
+pub spec fn count_at(lots: [Lot], kind: Kind, price: Price) -> Int {
+  lots.sum(lot => if lot.kind == kind and lot.price == price { lot.count } else { 0 })
+}
+
 pub data Shop { lots: List<Lot> = [] }
 
 // Reads lines such as "40 2x4 red @ 0.12". Lines for the same kind and price add up.

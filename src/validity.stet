@@ -59,3 +59,19 @@ pub fn tally(bricks: [Brick]) -> Map<Kind, Int> {
   for brick in bricks { counts.increment(brick.kind()) }
   counts
 }
+
+pub fn missing_from(stock: Stock, bricks: [Brick]) -> Map<Kind, Int> {
+  claim every kind: Kind {
+    (result.get(kind) else 0)
+      == max(bricks.count(brick => is_of(brick, kind)) - (stock.counts.get(kind) else 0), 0)
+  }
+
+  claim every _, count in result { count > 0 }
+
+  var missing = Map<Kind, Int>()
+  for kind, used in tally(bricks) {
+    if used > stock.count(kind) { missing[kind] = used - stock.count(kind) }
+  }
+
+  missing
+}
