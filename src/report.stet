@@ -1,19 +1,25 @@
-// Writes a plan out: a diagram for each layer, the bricks used, and the loose sections.
+// Writes a plan out: a diagram for each layer, the bricks to use and buy, and the loose sections.
 import unicode
 import ./brick { Brick }
 import ./diagram { Marked }
 import ./model { Color }
+import ./order { Order }
 import ./sections { Section }
 import ./stock { Kind, Stock }
 import ./validity { tally }
 
-// The first group is the main section, and the rest are loose.
-pub fn write(groups: [Section], palette: Map<Char, Color>, stock: Stock) -> Text {
+// The first group is the main section, and the rest are loose. Without a shop, there's no order.
+pub fn write(
+  groups: [Section],
+  palette: Map<Char, Color>,
+  stock: Stock,
+  order: Order? = none,
+) -> Text {
   bricks = groups.flat_map(section => section.bricks)
   marks = color_marks(bricks, palette)
-  parts = [key(marks)]
-    + diagrams(groups, marks)
-    + [bricks_used(bricks, stock), loose_sections(groups[1..])]
+  var parts = [key(marks)] + diagrams(groups, marks) + [bricks_used(bricks, stock)]
+  if order is some(list) { parts.push(bricks_to_buy(list)) }
+  parts.push(loose_sections(groups[1..]))
   parts.map(part => "{part.trim_end()}\n").join("\n")
 }
 
@@ -22,8 +28,8 @@ pub fn list_of(counts: Map<Kind, Int>) -> Text {
   in_order(counts).map(((kind, count)) => "{count} of {kind.name()}").join(", ")
 }
 
-fn in_order(counts: Map<Kind, Int>) -> List<(Kind, Int)> {
-  var pairs = counts.map((kind, count) => (kind, count))
+fn in_order<T: Copy>(by_kind: Map<Kind, T>) -> List<(Kind, T)> {
+  var pairs = by_kind.map((kind, value) => (kind, value))
   pairs.sort_by(((kind, _)) => (kind.color[..], kind.shape.short, kind.shape.long))
   pairs
 }
@@ -83,6 +89,16 @@ fn bricks_used(bricks: [Brick], stock: Stock) -> Text {
   }
 
   "Bricks used: {bricks.size}\n{unicode.format_table(rows, [:left, :right, :right])}"
+}
+
+fn bricks_to_buy(order: Order) -> Text {
+  if order.lots.is_empty() { return "Bricks to buy: none" }
+  var text = "Bricks to buy: {order.brick_count()}, for {order.total()}\n"
+  for (kind, lots) in in_order(order.lots.group_by(lot => lot.kind)) {
+    for lot in lots { text.add("  {lot.count} {kind.name()} @ {lot.price}\n") }
+  }
+
+  text
 }
 
 fn loose_sections(loose: [Section]) -> Text {

@@ -1,4 +1,5 @@
 import ./samples { brick_at }
+import ./shop
 import ./stock
 
 test "a report has a key, each layer, the totals and the loose sections" {
@@ -46,3 +47,33 @@ test "a report has a key, each layer, the totals and the loose sections" {
 
     """
 }
+
+test "the bricks to buy are in the order of the bricks used, and then cheapest first" {
+  bricks = [
+    brick_at((0, 0, 0), 1, 10),
+    brick_at((1, 0, 0), 1, 2),
+    brick_at((2, 0, 0), 1, 2),
+    brick_at((3, 0, 0), 1, 2),
+    brick_at((4, 0, 0), 2, 2, "blue"),
+  ]
+  box = stock.parse("")
+  prices = shop.parse("9 1x2 red @ 1000000\n9 1x10 red @ 0\n1 1x2 red @ 9\n9 2x2 blue @ 10.5")
+  expect write(sections.split(bricks), Map(), box, Order(bricks, box, prices)).ends_with("""
+    Bricks used: 5
+      used  in stock  brick
+         1         0  2x2 blue
+         3         0  1x2 red
+         1         0  1x10 red
+
+    Bricks to buy: 5, for 2000019.50
+      1 2x2 blue @ 10.50
+      1 1x2 red @ 9.00
+      2 1x2 red @ 1000000.00
+      1 1x10 red @ 0.00
+
+    Loose sections: none
+
+    """)
+}
+
+expect bricks_to_buy(Order { lots: [] }) == "Bricks to buy: none"
