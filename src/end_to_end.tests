@@ -177,7 +177,7 @@ fn printout_of(bricks: [Brick], palette: Map<Char, Text>, box: [Text]) -> Printo
 // Plans the cubes, and expects what's printed to fill them, show their colors and stay in stock.
 fn planned_by_the_rules(cubes: Map<Place, Text>, box: [Text]) -> Printout {
   drawn = drawing.parse(model_file(cubes))
-  bricks = planner.plan(drawn.model, stock.parse(stock_file(box)))
+  bricks = planner.plan(drawn.model, stock.parse(stock_file(box))).bricks
   printout = printout_of(bricks, drawn.palette, box)
   parts = printout.layers.flat_map(layer => layer.parts)
   expect places_of(parts) == cubes.keys().sorted()

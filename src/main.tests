@@ -196,3 +196,279 @@ test "files that only come close to a slip are planned" with scenarios {
     expect run_command("model stock") == CommandResult { exit_code: 0, stdout }
   })
 }
+
+fn shop_run(model: Str, box: Str, prices: Str, options: Str = "") -> CommandResult {
+  var outcome = CommandResult { exit_code: 0 }
+  scenarios.run(
+    main,
+    autostart: false,
+    files: [("model", model), ("stock", box), ("shop", prices)],
+    () => { outcome = run_command("model stock --shop shop {options}") },
+  )
+
+  outcome
+}
+
+const legend =
+  "Layers are seen from above. A · is a bare stud of the layer below, and a ! marks a loose brick."
+
+test "a brick that holds the model together is bought, with all of the budget" with scenarios {
+  stdout = """
+    Colors: R = red
+    {legend}
+
+    Layer 1 of 2: 2 of 1x1 red
+          1   2   3   4
+        ┌───┐       ┌───┐
+      1 │ R │       │ R │
+        └───┘       └───┘
+
+    Layer 2 of 2: 1 of 1x4 red
+          1   2   3   4
+        ┌───────────────┐
+      1 │ R   R   R   R │
+        └───────────────┘
+
+    Bricks used: 3
+      used  in stock  brick
+         2         2  1x1 red
+         1         0  1x4 red
+
+    Bricks to buy: 1, for 0.20
+      1 1x4 red @ 0.20
+
+    Loose sections: none
+
+    """
+  result = shop_run(
+    "R = red\n---\nR..R\n---\nRRRR\n",
+    "2 1x1 red\n2 1x2 red\n",
+    "5 1x4 red @ 0.20\n9 1x1 red @ 0.01\n",
+    "--budget 0.2",
+  )
+  expect result == CommandResult { exit_code: 0, stdout }
+}
+
+test "a plan stays loose if the brick that would hold it is over the budget" with scenarios {
+  stdout = """
+    Colors: R = red
+    {legend}
+
+    Layer 1 of 2: 2 of 1x1 red
+          1   2   3   4
+        ┌───┐       ┌───┐
+      1 │ R │       │ R!│
+        └───┘       └───┘
+
+    Layer 2 of 2: 2 of 1x2 red
+          1   2   3   4
+        ┌───────┬───────┐
+      1 │ R   R │ R!  R!│
+        └───────┴───────┘
+
+    Bricks used: 4
+      used  in stock  brick
+         2         2  1x1 red
+         2         2  1x2 red
+
+    Bricks to buy: none
+
+    Loose sections: 1
+      2 bricks (3 cubes) from layer 1, row 1, column 4
+
+    """
+  result = shop_run(
+    "R = red\n---\nR..R\n---\nRRRR\n",
+    "2 1x1 red\n2 1x2 red\n",
+    "5 1x4 red @ 0.20\n9 1x1 red @ 0.01\n",
+    "--budget 0.19",
+  )
+  expect result == CommandResult { exit_code: 1, stdout }
+}
+
+test "a kind is bought from its cheapest line first" with scenarios {
+  stdout = """
+    Colors: R = red
+    {legend}
+
+    Layer 1 of 4: 1 of 1x2 red
+          1   2
+        ┌───────┐
+      1 │ R   R │
+        └───────┘
+
+    Layer 2 of 4: 1 of 1x2 red
+          1   2
+        ┌───────┐
+      1 │ R   R │
+        └───────┘
+
+    Layer 3 of 4: 1 of 1x2 red
+          1   2
+        ┌───────┐
+      1 │ R   R │
+        └───────┘
+
+    Layer 4 of 4: 1 of 1x2 red
+          1   2
+        ┌───────┐
+      1 │ R   R │
+        └───────┘
+
+    Bricks used: 4
+      used  in stock  brick
+         4         1  1x2 red
+
+    Bricks to buy: 3, for 0.18
+      2 1x2 red @ 0.04
+      1 1x2 red @ 0.10
+
+    Loose sections: none
+
+    """
+  result = shop_run(
+    "R = red\n---\nRR\n---\nRR\n---\nRR\n---\nRR\n",
+    "1 1x2 red\n",
+    "# a seller's list\n5 2x1 Red @ 0.1\n1 1x2 red@0.04 # was @ 0.09\n20 1x1 red @ 0.06\n1 1x2 red @ 0.04\n",
+  )
+  expect result == CommandResult { exit_code: 0, stdout }
+}
+
+test "a hidden brick is bought in the cheapest color" with scenarios {
+  stdout = """
+    Colors: R = red, 1 = gray
+    {legend}
+
+    Layer 1 of 3: 1 of 1x1 red
+          1   2
+
+      1
+            ┌───┐
+      2     │ R │
+            └───┘
+
+    Layer 2 of 3: 1 of 1x1 gray, 4 of 1x1 red
+          1   2   3
+            ┌───┐
+      1     │ R!│
+        ┌───┼───┼───┐
+      2 │ R!│ 1 │ R!│
+        └───┼───┼───┘
+      3     │ R!│
+            └───┘
+
+    Layer 3 of 3: 1 of 1x1 red
+          1   2   3
+
+      1       ·
+            ┌───┐
+      2   · │ R │ ·
+            └───┘
+      3       ·
+
+    Bricks used: 7
+      used  in stock  brick
+         1         0  1x1 gray
+         6         5  1x1 red
+
+    Bricks to buy: 2, for 0.11
+      1 1x1 gray @ 0.03
+      1 1x1 red @ 0.08
+
+    Loose sections: 4
+      1 brick (1 cube) from layer 2, row 1, column 2
+      1 brick (1 cube) from layer 2, row 2, column 1
+      1 brick (1 cube) from layer 2, row 2, column 3
+      1 brick (1 cube) from layer 2, row 3, column 2
+
+    """
+  result = shop_run(
+    "R = red\n---\n...\n.R.\n---\n.R.\nRRR\n.R.\n---\n...\n.R.\n",
+    "5 1x1 red\n",
+    "9 1x1 red @ 0.08\n9 1x1 gray @ 0.03\n9 1x1 blue @ 0.05\n",
+  )
+  expect result == CommandResult { exit_code: 1, stdout }
+}
+
+test "a low total comes before few bricks" with scenarios {
+  stdout = """
+    Colors: R = red
+    {legend}
+
+    Layer 1 of 2: 1 of 1x4 red
+          1   2   3   4
+        ┌───────────────┐
+      1 │ R   R   R   R │
+        └───────────────┘
+
+    Layer 2 of 2: 3 of 1x1 red
+          1   2   3   4
+        ┌───┬───┬───┐
+      1 │ R │ R │ R │ ·
+        └───┴───┴───┘
+
+    Bricks used: 4
+      used  in stock  brick
+         3         0  1x1 red
+         1         1  1x4 red
+
+    Bricks to buy: 3, for 0.21
+      3 1x1 red @ 0.07
+
+    Loose sections: none
+
+    """
+  result = shop_run(
+    "R = red\n---\nRRRR\n---\nRRR\n",
+    "1 1x4 red\n",
+    "9 1x3 red @ 1.00\n9 1x1 red @ 0.07\n",
+  )
+  expect result == CommandResult { exit_code: 0, stdout }
+}
+
+const post = "R = red\n---\nRR\n---\nRR\n---\nRR\n---\nRR\n"
+
+test "too few studs are counted over both files, whatever the budget" with scenarios {
+  stderr = "bricks: the stock and the shop are too small: the model has 8 visible red cubes, and there are only bricks for 6\n"
+  result =
+    shop_run(post, "1 1x2 red\n", "2 1x2 red @ 0.04\n9 1x2 blue @ 0.01\n", each("", "--budget 0"))
+  expect result == CommandResult { exit_code: 3, stderr }
+}
+
+test "if every plan is over the budget, the lowest total is given" with scenarios {
+  stderr = """
+    bricks: no plan was found that isn't over the budget, and the lowest total was 0.18
+    bricks: a cheaper plan may still exist: try a higher --effort or another --seed
+
+    """
+  result = shop_run(post, "1 1x2 red\n", "5 1x2 red @ 0.10\n2 1x2 red @ 0.04\n", "--budget 0.17")
+  expect result == CommandResult { exit_code: 3, stderr }
+}
+
+test "a bad line of the shop is named, even if there's nothing to buy" with scenarios {
+  stderr =
+    "bricks: shop:2: expected a price from 0 to 1000000 with at most two decimals, such as 0.12\n"
+  result = shop_run(post, "4 1x2 red\n", "5 1x2 red @ 0.10\n2 1x2 red @ 0.045\n")
+  expect result == CommandResult { exit_code: 2, stderr }
+}
+
+test "a bad budget exits with 2" with scenarios {
+  budget = each("", "-1", "+1", ".5", "1.", "0.100", "1e2", "1000000.01", "lots")
+  result = shop_run(post, "4 1x2 red\n", "", "--budget={budget}")
+  expect result.exit_code == 2 and result.stdout == "" and result.stderr.contains("--budget")
+}
+
+test "a budget needs a shop" with scenarios {
+  with_files("R", "1 1x1 red", () => {
+    result = run_command("model stock --budget 1")
+    expect result.exit_code == 2 and result.stdout == ""
+    expect result.stderr.contains("--budget needs --shop")
+  })
+}
+
+test "an empty shop is still a shop" with scenarios {
+  (box, words) =
+    each(("4 1x2 red", "\n\nBricks to buy: none\n\n"), ("", "the stock and the shop are too small"))
+  result = shop_run(post, box, "")
+  expect (result.stdout + result.stderr).contains(words)
+}

@@ -17,6 +17,12 @@ pub fn Order.total(self) -> Amount {
 
 pub spec fn cents_for(order: Order) -> Int { order.lots.sum(lot => lot.price.units * lot.count) }
 
+pub fn Order.exceeds(self, budget: Price?) -> Bool { budget is some(most) and @total() > most }
+
+pub spec fn is_in_budget(order: Order, budget: Price?) -> Bool {
+  if budget is some(most) { cents_for(order) <= most.units } else { true }
+}
+
 pub spec fn is_shopping_list(order: Order, bricks: [Brick], stock: Stock, shop: Shop) -> Bool {
   (every kind: Kind {
     count_of(order.lots, kind) == beyond_stock(kind, bricks, stock)

@@ -2,6 +2,8 @@
 import random
 import ./brick { Brick }
 import ./model { Model }
+import ./order { Order, cents_for, is_in_budget, is_shopping_list }
+import ./ranking { rank }
 import ./search/attach { attach_sections }
 import ./search/balance { balance }
 import ./search/chase { chase_ends }
@@ -13,13 +15,17 @@ import ./search/polish { polish }
 import ./search/retile { retile_overdrawn }
 import ./search/state { Search }
 import ./search/supply { Supply }
+import ./shop { Amount, Price, Shop }
 import ./shortage { Shortage, has_no_plan }
 import ./stock { Kind, Stock }
 import ./validity
 
+pub data Plan { bricks: List<Brick>, order: Order }
+
 pub type Refusal =
   | too_few_studs(List<Shortage>)  // no plan exists
   | not_found(Map<Kind, Int>)      // the search gave up, and its last try lacked these bricks
+  | over_budget(Amount)            // the total of the cheapest plan that was found
 
 // How many times the usual work the search may do. The limit keeps that amount inside an Int.
 pub type Effort = Int where 1 <= it <= 1_000_000
@@ -30,34 +36,69 @@ const work_per_cube = 10
 const base_polish = 5_000
 const polish_per_cube = 5
 
-pub fn plan(model: Model, stock: Stock, seed: Int = 1, effort: Effort = 1) -> List<Brick> {
-  claim if succeeds { validity.fill_exactly(result, model) }
-  claim if succeeds { validity.show_right_colors(result, model) }
-  claim if succeeds { validity.stay_in_stock(result, stock) }
+pub fn plan(
+  model: Model,
+  stock: Stock,
+  seed: Int = 1,
+  effort: Effort = 1,
+  shop: Shop = Shop {},
+  budget: Price? = none,
+) -> Plan {
+  claim if succeeds { validity.fill_exactly(result.bricks, model) }
+  claim if succeeds { validity.show_right_colors(result.bricks, model) }
+  claim if succeeds { validity.stay_in_stock(result.bricks, shop.added_to(stock)) }
+  claim if succeeds { is_shopping_list(result.order, result.bricks, stock, shop) }
+  claim if succeeds { is_in_budget(result.order, budget) }
   claim if fails Refusal.too_few_studs(shortages) {
-    has_no_plan(model, stock)
+    has_no_plan(model, shop.added_to(stock))
       and shortages.size > 0
-      and every each in shortages { shortage.is_real(each, model, stock) }
+      and every each in shortages { shortage.is_real(each, model, shop.added_to(stock)) }
   }
 
   claim if fails Refusal.not_found(_) {
-    shortage.has_enough_studs(model, stock)
-      and any search(_, _, _, _) returned bricks { not validity.stay_in_stock(bricks, stock) }
+    shortage.has_enough_studs(model, shop.added_to(stock))
+      and any search(_, _, _, _, _, _) returned bricks {
+        not validity.stay_in_stock(bricks, shop.added_to(stock))
+      }
   }
 
-  shortages = shortage.find(model, stock)
+  claim if fails Refusal.over_budget(total) {
+    budget is some(most) and total > most and any search(_, _, _, _, _, _) returned bricks {
+      validity.keep_the_rules(bricks, model, shop.added_to(stock))
+        and total.units == cents_for(Order(bricks, stock, shop))
+    }
+  }
+
+  available = shop.added_to(stock)
+  shortages = shortage.find(model, available)
   if not shortages.is_empty() { fail Refusal.too_few_studs(shortages) }
 
-  bricks = search(model, stock, seed, effort)
-  missing = validity.missing_from(stock, bricks)
+  bricks = search(model, stock, seed, effort, shop, budget)
+  missing = validity.missing_from(available, bricks)
   if not missing.is_empty() { fail Refusal.not_found(missing) }
-  if not validity.are_valid(bricks, model, stock) { panic("the search's bricks break a rule") }
-  bricks
+  if not validity.are_valid(bricks, model, available) { panic("the search's bricks break a rule") }
+
+  order = Order(bricks, stock, shop)
+  if order.exceeds(budget) { fail Refusal.over_budget(order.total()) }
+  Plan { bricks, order }
 }
 
-fn search(model: Model, stock: Stock, seed: Int, effort: Effort) -> List<Brick> {
+fn search(
+  model: Model,
+  stock: Stock,
+  seed: Int,
+  effort: Effort,
+  shop: Shop,
+  budget: Price?,
+) -> List<Brick> {
   grid = Grid(model)
-  paint.bricks_of(lay_out(grid, stock, seed, effort).layout, grid, stock)
+  own = paint.bricks_of(lay_out(grid, stock, seed, effort).layout, grid, stock, shop)
+  if shop.lots.is_empty() { return own }
+
+  // The try without the shop is only replaced by a better one.
+  bought =
+    paint.bricks_of(lay_out(grid, shop.added_to(stock), seed, effort).layout, grid, stock, shop)
+  if rank(bought, stock, shop, budget) < rank(own, stock, shop, budget) { bought } else { own }
 }
 
 fn lay_out(grid: Grid, stock: Stock, seed: Int, effort: Effort) -> Search {

@@ -1,7 +1,7 @@
 import ./samples { brick_at, model_of }
 import ./stock { Shape }
 
-fn planned(layers: Str, box: Str) -> List<Brick> { plan(model_of(layers), stock.parse(box)) }
+fn planned(layers: Str, box: Str) -> List<Brick> { plan(model_of(layers), stock.parse(box)).bricks }
 
 fn refusal(layers: Str, box: Str) -> Refusal? {
   _ = planned(layers, box) catch Refusal(reason) { return reason }
@@ -49,8 +49,8 @@ test "a seed always gives the same plan, and other seeds give others" {
   model = model_of(List.filled(12, "RR RR/BB BB").join("/"))
   box = stock.parse("24 1x2 red\n12 2x2 blue")
   seeds = [1, 2, 0, -1, Int.min_value(), Int.max_value()]
-  plans = seeds.map(seed => plan(model, box, seed))
-  expect plans == seeds.map(seed => plan(model, box, seed))
+  plans = seeds.map(seed => plan(model, box, seed).bricks)
+  expect plans == seeds.map(seed => plan(model, box, seed).bricks)
   expect Set.of(plans).size == seeds.size
 }
 

@@ -1,6 +1,6 @@
 // A seller's price list, and its file.
 import unicode
-import ./stock { Count, Kind }
+import ./stock { Count, Kind, Stock }
 import ./syntax { Line }
 
 pub type Amount = Decimal(2)
@@ -20,6 +20,26 @@ pub spec fn count_at(lots: [Lot], kind: Kind, price: Price) -> Int {
 }
 
 pub data Shop { lots: List<Lot> = [] }
+
+// All the bricks that a plan could use. No plan has more bricks than an Int can count, so a larger
+// count loses nothing by stopping there.
+pub fn Shop.added_to(self, stock: Stock) -> Stock {
+  claim is_sum(result, stock, self)
+
+  var counts = copy stock.counts
+  for lot in @lots {
+    counts[lot.kind] = (counts.get(lot.kind) else 0).saturating_add(lot.count)
+  }
+
+  Stock { counts }
+}
+
+pub spec fn is_sum(both: Stock, stock: Stock, shop: Shop) -> Bool {
+  every kind: Kind {
+    (both.counts.get(kind) else 0)
+      == min((stock.counts.get(kind) else 0) + count_of(shop.lots, kind), Int.max_value())
+  }
+}
 
 // Reads lines such as "40 2x4 red @ 0.12". Lines for the same kind and price add up.
 pub fn parse(file: Str) -> Shop {
