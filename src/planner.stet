@@ -3,7 +3,6 @@ import random
 import ./brick { Brick }
 import ./model { Model }
 import ./order { Order, cents_for, is_in_budget, is_shopping_list }
-import ./ranking { rank }
 import ./search/attach { attach_sections }
 import ./search/balance { balance }
 import ./search/chase { chase_ends }
@@ -13,6 +12,7 @@ import ./search/layout { Layout }
 import ./search/paint
 import ./search/polish { polish }
 import ./search/retile { retile_overdrawn }
+import ./search/shopping
 import ./search/state { Search }
 import ./search/supply { Supply }
 import ./shop { Amount, Price, Shop }
@@ -92,26 +92,36 @@ fn search(
   budget: Price?,
 ) -> List<Brick> {
   grid = Grid(model)
-  own = paint.bricks_of(lay_out(grid, stock, seed, effort).layout, grid, stock, shop)
-  if shop.lots.is_empty() { return own }
+  if shop.lots.is_empty() {
+    return paint.bricks_of(lay_out(grid, stock, seed, effort).layout, grid, stock)
+  }
 
-  // The try without the shop is only replaced by a better one.
-  bought =
-    paint.bricks_of(lay_out(grid, shop.added_to(stock), seed, effort).layout, grid, stock, shop)
-  if rank(bought, stock, shop, budget) < rank(own, stock, shop, budget) { bought } else { own }
+  // This is just what a run without the shop would try.
+  has_enough_studs = shortage.find(model, stock).is_empty()
+  own = if has_enough_studs { some(lay_out(grid, stock, seed, effort).layout) } else { none }
+  (work, polish_work) = (work_for(grid, effort), polish_for(grid, effort))
+  shopping.Job { grid, stock, shop, budget, seed, work, polish_work }.best_bricks(own)
+}
+
+fn work_for(grid: Grid, effort: Effort) -> Int {
+  effort * (base_work + work_per_cube * grid.cubes.size)
+}
+
+fn polish_for(grid: Grid, effort: Effort) -> Int {
+  effort * (base_polish + polish_per_cube * grid.cubes.size)
 }
 
 fn lay_out(grid: Grid, stock: Stock, seed: Int, effort: Effort) -> Search {
   var layout = Layout(grid, Supply(stock, grid)), rng = random.new(seed)
   cover.cover_layers(edit layout, grid, edit rng)
   var state = Search { layout, rng }
-  work = effort * (base_work + work_per_cube * grid.cubes.size)
+  work = work_for(grid, effort)
   balance(edit state, grid, work)
   if state.layout.supply.overdraft > 0 { retile_overdrawn(edit state, grid, work) }
   if state.layout.supply.overdraft == 0 {
     attach_sections(edit state, grid, work)
     chase_ends(edit state, grid, work)
-    polish(edit state, grid, effort * (base_polish + polish_per_cube * grid.cubes.size))
+    polish(edit state, grid, polish_for(grid, effort))
   }
 
   state

@@ -1,14 +1,14 @@
-// Brings an overdrawn layout back within the stock.
+// Brings an overdrawn layout back within the stock, and within any allowance.
 import ./grid { Grid }
 import ./state { Search, detour_cost }
 
-const moves_per_pool = 50
+pub const moves_per_pool = 50
 
 // A pool that stays overdrawn gets dearer, until it pays to overdraw another one instead. So the
 // overdraft wanders from kind to kind, until it meets bricks that are spare.
 pub fn balance(edit search: Search, grid: Grid, work: Int) {
   limit = search.work_done + work
-  while search.layout.supply.overdraft > 0 and search.work_done < limit {
+  while search.layout.supply.is_in_debt() and search.work_done < limit {
     for pool in search.layout.supply.overdrawn_pools() {
       if not relieve(edit search, grid, pool) { search.layout.supply.raise_price(pool) }
     }
@@ -21,12 +21,19 @@ pub fn balance(edit search: Search, grid: Grid, work: Int) {
 fn relieve(edit search: Search, grid: Grid, pool: Int) -> Bool {
   var has_gained = false
   for _ in 0..moves_per_pool {
-    user = search.layout.supply.excess_user(pool, edit search.rng) else break
-
-    // Some moves are made anywhere, since that may free a brick that can stand in for this one.
-    cube = if search.rng.below(4) == 0 { search.rng.below(grid.cubes.size) } else { user }
-    if search.try_move(grid, cube) < -2 * detour_cost { has_gained = true }
+    cube = place_to_relieve(edit search, grid, pool) else break
+    if is_clear_gain(search.try_move(grid, cube)) { has_gained = true }
   }
 
   has_gained
 }
+
+// A cube to make a move at, or none if the pool isn't overdrawn.
+pub fn place_to_relieve(edit search: Search, grid: Grid, pool: Int) -> Int? {
+  user = try search.layout.supply.excess_user(pool, edit search.rng)
+
+  // Some moves are made anywhere, since that may free a brick that can stand in for this one.
+  if search.rng.below(4) == 0 { search.rng.below(grid.cubes.size) } else { user }
+}
+
+pub fn is_clear_gain(cost: Int) -> Bool { cost < -2 * detour_cost }

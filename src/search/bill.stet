@@ -40,10 +40,16 @@ fn Rack.shelf_for(self, color: Int?) -> Int {
   if color is some(own) and @shelves[own].taken == @shelves[own].visible { own } else { @cheapest }
 }
 
+// Thrift is what the search is charged for buying one stud at the going rate.
+pub const usual_thrift = 100  // as much as for overdrawing a pool
+pub const low_thrift = 20     // so little that a join is worth any price
+
 pub type Bill {
   racks: List<Rack>,
   pub readonly spent: Spending = Spending {},
-  pub readonly studs_bought: Int = 0,
+  studs_bought: Int = 0,
+  cents_per_stud: F64,  // the going rate
+  thrift: Int = usual_thrift,
 }
 
 pub fn Bill.new(shapes: [Shape], grid: Grid, stock: Stock, shop: Shop) -> Bill {
@@ -62,7 +68,12 @@ pub fn Bill.new(shapes: [Shape], grid: Grid, stock: Stock, shop: Shop) -> Bill {
     })
   }
 
-  var bill = Bill { racks: racks.values() }
+  // Until something has been bought, the going rate is the shop's median.
+  rates = shop.lots
+    .filter(lot => lot.price > 0 and lot.count > 0 and racks.has(lot.kind.shape))
+    .map(lot => F64(lot.price.units) / F64(lot.kind.shape.studs()))
+    .sorted_by(rate => rate)
+  var bill = Bill { racks: racks.values(), cents_per_stud: rates.get(rates.size / 2) else 1.0 }
   for edit rack in bill.racks { rack.find_cheapest() }
   bill
 }
@@ -78,6 +89,26 @@ pub fn Bill.cost_of(self, need: Need) -> Spending {
   rack = @racks[need.shape]
   shelf = rack.shelves[rack.shelf_for(need.color)]
   shelf.cost_at(shelf.taken)
+}
+
+// Also makes the going rate the one that's now being paid.
+pub fn Bill.set_thrift(edit self, thrift: Int) {
+  @thrift = thrift
+  if @spent.cents > 0 { @cents_per_stud = F64(@spent.cents) / F64(@studs_bought) }
+}
+
+// A free brick is charged too, since buying few comes before staggering.
+const studs_per_purchase = 0.1
+
+// A dearer brick is charged as if it cost this many times the going rate, so that it's still tried.
+const highest_rate = 4
+
+// What the search is charged for one more such brick.
+pub fn Bill.surcharge(self, need: Need) -> Int {
+  cost = @cost_of(need)
+  most = highest_rate * @thrift * (@racks[need.shape].studs + 1)
+  if cost.bricks_bought == 0 { return cost.bricks_lacking * most }
+  (F64(@thrift) * (F64(cost.cents) / @cents_per_stud + studs_per_purchase)).to_int_clamped(0, most)
 }
 
 pub fn Bill.draw(edit self, need: Need) {

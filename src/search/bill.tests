@@ -1,6 +1,5 @@
 import random
 import ../order { Order }
-import ../samples { model_of }
 import ../shop
 import ../stock
 import ../validity { missing_from }

@@ -23,7 +23,7 @@ pub fn exchange_layers(edit search: Search, grid: Grid, a: Int, b: Int) -> Bool 
 
   change = Change { lifted: lifted.into_list(), laid }
   change.redo(edit layout, grid)
-  if layout.supply.overdraft == 0 { return true }
+  if not layout.supply.is_in_debt() { return true }
   change.undo(edit layout, grid)
   false
 }

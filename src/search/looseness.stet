@@ -4,7 +4,7 @@ import ./grid { Grid }
 import ./layout { Layout, Piece }
 
 // Looseness counts the loose cubes, and this much more for each section that they're in.
-const section_weight = 4
+pub const section_weight = 4
 
 pub data Measurement { looseness: Int, sections: Int, pieces_visited: Int }
 

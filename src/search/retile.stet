@@ -168,5 +168,5 @@ fn options(layout: Layout, grid: Grid, corner: Int, preference: Preference) -> L
 
 fn fit_in_stock(layout: Layout, grid: Grid, corner: Int, footprint: Footprint) -> Piece? {
   piece = try fit(grid, corner, footprint, cube => layout.owners[cube] is none)
-  if layout.supply.surcharge(piece.need) == 0 { piece } else { none }
+  if layout.supply.has(piece.need) { piece } else { none }
 }

@@ -61,10 +61,29 @@ pub fn enlarge(edit layout: Layout, grid: Grid, piece: Piece, edit rng: Rng) -> 
 fn place_around(grid: Grid, piece: Piece, footprint: Footprint, edit rng: Rng) -> Piece? {
   (more_rows, more_columns) = (footprint.rows - piece.rows, footprint.columns - piece.columns)
   if more_rows < 0 or more_columns < 0 or more_rows + more_columns == 0 { return none }
+  place_flush(grid, piece, footprint, edit rng)
+}
 
+// Changes the layer at random so that a new piece has one of this one's four corners, and so lines
+// up with the pieces nearby. Returns none, with nothing changed, if it finds no such piece.
+pub fn reshape(edit layout: Layout, grid: Grid, piece: Piece, edit rng: Rng) -> Change? {
+  for _ in 0..placing_tries {
+    footprint = layout.footprints[rng.below(layout.footprints.size)]
+    other = place_flush(grid, piece, footprint, edit rng) else continue
+    return force(edit layout, grid, other, edit rng)
+  }
+
+  none
+}
+
+fn place_flush(grid: Grid, piece: Piece, footprint: Footprint, edit rng: Rng) -> Piece? {
   var corner = piece.corner
-  for _ in 0..more_rows * rng.below(2) { corner = try grid.cubes[corner].north }
-  for _ in 0..more_columns * rng.below(2) { corner = try grid.cubes[corner].west }
+  north = (footprint.rows - piece.rows) * rng.below(2)
+  for _ in 0..north { corner = try grid.cubes[corner].north }
+  for _ in north..0 { corner = try grid.cubes[corner].south }
+  west = (footprint.columns - piece.columns) * rng.below(2)
+  for _ in 0..west { corner = try grid.cubes[corner].west }
+  for _ in west..0 { corner = try grid.cubes[corner].east }
   fit(grid, corner, footprint, _ => true)
 }
 

@@ -2,7 +2,7 @@
 import random { Rng }
 import ./grid { Grid }
 import ./layout { Layout }
-import ./looseness { measure }
+import ./looseness { measure, section_weight }
 import ./rework { Change, rework }
 
 // Moves that stand or fall together, and how much looser they've made the layout.
@@ -51,6 +51,11 @@ pub fn Search.weigh(edit self, grid: Grid, take change: Change) -> Int {
 
 pub data Effect { loosening: Int, added_sections: Int }
 
+// Whether more cubes or more sections are loose, even if there are fewer of the other.
+pub fn Effect.adds_cubes_or_sections(self) -> Bool {
+  @added_sections > 0 or @loosening > @added_sections * section_weight
+}
+
 // What the latest change did to the sections that it touched.
 pub fn Search.effect_of(edit self, grid: Grid, change: Change) -> Effect {
   change.undo(edit @layout, grid)
@@ -64,13 +69,13 @@ pub fn Search.effect_of(edit self, grid: Grid, change: Change) -> Effect {
   }
 }
 
-// Runs the moves, and takes them all back if they leave the stock overdrawn or the layout looser.
+// Runs the moves, and takes them all back if they leave the supply in debt or the layout looser.
 // Returns whether it ended up less loose.
 pub fn Search.run_trial(edit self, grid: Grid, moves: fn(edit Search)) -> Bool {
   @trial = Trial {}
   moves(edit self)
   trial = @trial.take() else panic("trials aren't nested")
-  if @layout.supply.overdraft == 0 and trial.loosening <= 0 { return trial.loosening < 0 }
+  if not @layout.supply.is_in_debt() and trial.loosening <= 0 { return trial.loosening < 0 }
   for change in reverse trial.changes { change.undo(edit @layout, grid) }
   false
 }

@@ -3,28 +3,53 @@
 // A brick that's wholly hidden gets its color last, from whatever is left over. So each shape has a
 // pool for each visible color, and one for all of its colors together. A visible brick draws on two
 // pools, and a hidden one only on the last.
+//
+// With a shop, the pools hold its bricks too, and a bill says what those cost.
 import random { Rng }
+import ../shop { Shop }
 import ../stock { Kind, Shape, Stock }
+import ./bill { Bill, Spending }
 import ./grid { Grid }
 
 // An index into the supply's shapes, and one into the grid's colors unless any color will do.
 pub data Need { shape: Int, color: Int? }
 
 // The users are the corner cubes of the bricks that draw on the pool.
-type Pool { limit: Int, price: Int, users: Set<Int> = Set() }
+type Pool { owned: Int, limit: Int, price: Int, markup: Int = 0, users: Set<Int> = Set() }
 
 pub type Supply {
   pub readonly shapes: List<Shape>,
   pools_per_shape: Int,
   pools: List<Pool>,
-  markups: Map<Int, Int> = Map(),   // how far each pool's price has been raised
+  bill: Bill?,
+  marked_up: Set<Int> = Set(),      // the pools whose price has been raised
+  pub allowance: Spending? = none,  // the most that the bill may come to
   pub readonly overdraft: Int = 0,  // in studs, added up over the pools
 }
 
 const first_price_per_stud = 100
 const price_step = 20
 
-pub fn Supply.new(stock: Stock, grid: Grid) -> Supply {
+pub fn Supply.new(stock: Stock, grid: Grid, shop: Shop = Shop {}) -> Supply {
+  available = shop.added_to(stock)
+  (totals, owned_totals) = (usable_totals(available, grid), usable_totals(stock, grid))
+  var pools = List<Pool>()
+  for shape, total in totals {
+    price = first_price_per_stud * shape.studs()
+    for color in grid.colors {
+      kind = Kind { color, shape }
+      pools.push(Pool { owned: stock.count(kind), limit: available.count(kind), price })
+    }
+
+    pools.push(Pool { owned: owned_totals.get(shape) else 0, limit: total, price })
+  }
+
+  shapes = totals.keys()
+  bill = if shop.lots.is_empty() { none } else { some(Bill(shapes, grid, stock, shop)) }
+  Supply { shapes, pools_per_shape: grid.colors.size + 1, pools, bill }
+}
+
+fn usable_totals(stock: Stock, grid: Grid) -> Map<Shape, Int> {
   // With a 1x1 there's always a way to finish a layer, even if it has to be overdrawn.
   var totals = Map.of_pairs([(Shape(1, 1), 0)])
   for kind, count in stock.counts {
@@ -32,32 +57,45 @@ pub fn Supply.new(stock: Stock, grid: Grid) -> Supply {
     if usable > 0 { totals.get_or_insert(kind.shape, 0) += usable }
   }
 
-  var pools = List<Pool>()
-  for shape, total in totals {
-    price = first_price_per_stud * shape.studs()
-    for color in grid.colors {
-      pools.push(Pool { limit: stock.count(Kind { color, shape }), price })
-    }
-
-    pools.push(Pool { limit: total, price })
-  }
-
-  Supply { shapes: totals.keys(), pools_per_shape: grid.colors.size + 1, pools }
+  totals
 }
 
 fn Supply.shape_pool(self, need: Need) -> Int { (need.shape + 1) * @pools_per_shape - 1 }
 fn Supply.color_pool(self, need: Need) -> Int? { need.shape * @pools_per_shape + (try need.color) }
 
+fn Pool.is_used_up(self) -> Bool { @users.size >= @limit }
 fn Pool.is_overdrawn(self) -> Bool { @users.size > @limit }
 
 fn Pool.surcharge(self) -> Int {
-  if @users.size >= @limit { @price } else { 0 }
+  if @users.size < @owned { 0 } else if @users.size < @limit { @markup } else { @price + @markup }
 }
 
 // What one more such brick would cost, which is nothing while it's in stock.
 pub fn Supply.surcharge(self, need: Need) -> Int {
   for_color = if @color_pool(need) is some(pool) { @pools[pool].surcharge() } else { 0 }
-  for_color + @pools[@shape_pool(need)].surcharge()
+  for_buying = if @bill is some(bill) { bill.surcharge(need) } else { 0 }
+  for_color + @pools[@shape_pool(need)].surcharge() + for_buying
+}
+
+// Whether the stock or the shop has one more such brick.
+pub fn Supply.has(self, need: Need) -> Bool {
+  not (@color_pool(need) is some(pool) and @pools[pool].is_used_up())
+    and not @pools[@shape_pool(need)].is_used_up()
+}
+
+pub fn Supply.spent(self) -> Spending { @bill?.spent else Spending {} }
+
+fn Supply.is_overspent(self) -> Bool { @allowance is some(most) and @spent() > most }
+
+pub fn Supply.is_in_debt(self) -> Bool { @overdraft > 0 or @is_overspent() }
+
+// While the allowance is overspent, any brick that's bought is one too many.
+fn Supply.has_excess(self, pool: Pool) -> Bool {
+  pool.users.size > if @is_overspent() { pool.owned } else { pool.limit }
+}
+
+pub fn Supply.set_thrift(edit self, thrift: Int) {
+  if edit @bill is some(bill) { bill.set_thrift(thrift) }
 }
 
 pub fn Supply.is_overdrawn(self, need: Need) -> Bool {
@@ -66,6 +104,7 @@ pub fn Supply.is_overdrawn(self, need: Need) -> Bool {
 }
 
 pub fn Supply.draw(edit self, need: Need, user: Int) {
+  if edit @bill is some(bill) { bill.draw(need) }
   for index in [@color_pool(need), @shape_pool(need)] {
     edit pool = @pools[index else continue]
     pool.users.add(user)
@@ -74,6 +113,7 @@ pub fn Supply.draw(edit self, need: Need, user: Int) {
 }
 
 pub fn Supply.put_back(edit self, need: Need, user: Int) {
+  if edit @bill is some(bill) { bill.put_back(need) }
   for index in [@color_pool(need), @shape_pool(need)] {
     edit pool = @pools[index else continue]
     if pool.is_overdrawn() { @overdraft -= @shapes[need.shape].studs() }
@@ -84,7 +124,7 @@ pub fn Supply.put_back(edit self, need: Need, user: Int) {
 pub fn Supply.overdrawn_pools(self) -> List<Int> {
   var found = List<Int>()
   for index, pool in @pools {
-    if pool.is_overdrawn() { found.push(index) }
+    if @has_excess(pool) { found.push(index) }
   }
 
   found
@@ -93,15 +133,15 @@ pub fn Supply.overdrawn_pools(self) -> List<Int> {
 // One of the pool's users at random, or none if the pool isn't overdrawn.
 pub fn Supply.excess_user(self, index: Int, edit rng: Rng) -> Int? {
   pool = @pools[index]
-  if pool.is_overdrawn() { pool.users.key_at(rng.below(pool.users.size)) } else { none }
+  if @has_excess(pool) { pool.users.key_at(rng.below(pool.users.size)) } else { none }
 }
 
 pub fn Supply.raise_price(edit self, index: Int) {
-  @pools[index].price += price_step
-  @markups.get_or_insert(index, 0) += price_step
+  @pools[index].markup += price_step
+  @marked_up.add(index)
 }
 
 pub fn Supply.reset_prices(edit self) {
-  for index, markup in @markups { @pools[index].price -= markup }
-  @markups.clear()
+  for index in @marked_up { @pools[index].markup = 0 }
+  @marked_up.clear()
 }

@@ -1,0 +1,154 @@
+// The search with a shop. It first pays as little as it can, and then buys what joins the sections.
+import random
+import ../brick { Brick }
+import ../ranking { Rank, rank }
+import ../shop { Price, Shop }
+import ../stock { Shape, Stock }
+import ./attach { attach_sections }
+import ./balance { balance }
+import ./bill { Spending, low_thrift }
+import ./chase { chase_ends }
+import ./cover { cover_layers }
+import ./economize { economize }
+import ./grid { Grid }
+import ./layout { Layout, Piece }
+import ./paint
+import ./polish { polish }
+import ./retile { retile_overdrawn }
+import ./state { Search }
+import ./supply { Need, Supply }
+import ./survey { seams_between, survey }
+
+pub data Job {
+  grid: read Grid,
+  stock: read Stock,
+  shop: read Shop,
+  budget: Price?,
+  seed: Int,
+  work: Int,
+  polish_work: Int,
+}
+
+type Candidate { bricks: List<Brick>, rank: Rank }
+
+// Takes the last try without the shop, if there was one, and only replaces it with a better one.
+pub fn Job.best_bricks(self, own: Layout?) -> List<Brick> {
+  var candidates = List<Candidate>()
+  if own is some(layout) {
+    first = @judge(layout)
+    if layout.supply.overdraft == 0 and not @has_seams(layout) { return first.bricks }
+    candidates.push(first)
+  }
+
+  var search = @start(own)
+  if own?.supply.overdraft != 0 {
+    @pay_little(edit search)
+    @finish(edit search, edit candidates)
+  }
+
+  if search.layout.supply.overdraft == 0 and @has_seams(search.layout) {
+    @buy_joins(edit search, edit candidates)
+  }
+
+  best_of(candidates).bricks
+}
+
+// The earliest wins a tie.
+fn best_of(candidates: [Candidate]) -> read Candidate {
+  candidates.min_by(candidate => candidate.rank) else panic("there's always a first try")
+}
+
+fn Job.judge(self, layout: Layout) -> Candidate {
+  bricks = paint.bricks_of(layout, @grid, @stock, @shop)
+  Candidate { rank: rank(bricks, @stock, @shop, @budget), bricks }
+}
+
+fn Job.has_seams(self, layout: Layout) -> Bool {
+  not seams_between(survey(layout, @grid), @grid).is_empty()
+}
+
+fn Job.start(self, own: Layout?) -> Search {
+  var layout = Layout(@grid, Supply(@stock, @grid, @shop)), rng = random.new(@seed)
+  for piece in own?.laid_pieces() else [] {
+    shape = layout.supply.shapes.find(Shape(piece.rows, piece.columns))
+      else panic("a shop only adds shapes")
+    layout.lay(@grid, Piece { ..piece, need: Need { ..piece.need, shape } })
+  }
+
+  cover_layers(edit layout, @grid, edit rng)
+  Search { layout, rng }
+}
+
+// Finds a cheap layout, and then joins what it can of that at no extra cost.
+fn Job.pay_little(self, edit search: Search) {
+  balance(edit search, @grid, @work)
+  if search.layout.supply.overdraft > 0 { retile_overdrawn(edit search, @grid, @work) }
+  if search.layout.supply.overdraft > 0 { return }
+
+  @economize_from_several_starts(edit search)
+  search.layout.supply.allowance = search.layout.supply.spent()
+  attach_sections(edit search, @grid, @work / 8)
+  chase_ends(edit search, @grid, @work)
+}
+
+// A flaw can run across a whole layer, and then a new cover is likelier to be rid of it than a
+// move.
+fn Job.economize_from_several_starts(self, edit search: Search) {
+  limit = search.work_done + @work / 2
+  var cheapest = copy search.layout
+  loop {
+    economize(edit search, @grid, @work / 6, :may_loosen)
+    if search.layout.supply.spent() < cheapest.supply.spent() { cheapest = search.layout }
+    if search.work_done >= limit or cheapest.supply.spent().bricks_bought == 0 { break }
+    for piece in search.layout.laid_pieces() { search.layout.lift(@grid, piece) }
+    cover_layers(edit search.layout, @grid, edit search.rng)
+  }
+
+  search.layout = cheapest
+}
+
+// Polishing weighs cubes against sections, so it can lower a plan's rank. It wins a tie.
+fn Job.finish(self, edit search: Search, edit candidates: List<Candidate>) {
+  rough = @judge(search.layout)
+  if search.layout.supply.overdraft == 0 {
+    search.layout.supply.allowance = search.layout.supply.spent()
+    polish(edit search, @grid, @polish_work)
+    candidates.push(@judge(search.layout))
+  }
+
+  candidates.push(rough)
+}
+
+// The first round may spend anything, since a plan is easier to trim than to find on a budget. The
+// later ones start again, and have to keep to the budget or undercut the best plan so far.
+fn Job.buy_joins(self, edit search: Search, edit candidates: List<Candidate>) {
+  cheapest = copy search.layout
+  var allowance: Spending? = none
+  loop {
+    @join_within(edit search, allowance)
+    @finish(edit search, edit candidates)
+    cents = if @budget is some(most) and search.layout.supply.spent().cents > most.units {
+      most.units
+    } else if search.work_done < @work * 3 / 2 {
+      best_of(candidates).rank.total.units - 1
+    } else {
+      return
+    }
+
+    if cents < cheapest.supply.spent().cents { return }
+    allowance = Spending { cents, bricks_bought: @grid.cubes.size }
+    search.layout = cheapest
+  }
+}
+
+// What the first pass saves, the second can spend on more joins.
+fn Job.join_within(self, edit search: Search, allowance: Spending?) {
+  for work in [@work, @work / 2] {
+    search.layout.supply.allowance = allowance
+    search.layout.supply.set_thrift(low_thrift)
+    attach_sections(edit search, @grid, work / 8)
+    chase_ends(edit search, @grid, work / 2)
+    economize(edit search, @grid, work / 16, :keep_attached)
+    if not @has_seams(search.layout) { return }
+  }
+}

@@ -1,0 +1,70 @@
+import ../samples { model_of }
+import ../shop
+import ../stock
+import ../validity
+
+// The loose cubes, the total and the number of bricks bought.
+fn outcome(layers: Str, box: Str, prices: Str, budget: Price? = none, work: Int = 20_000) -> Text {
+  (model, held, seller) = (model_of(layers), stock.parse(box), shop.parse(prices))
+  grid = Grid(model)
+  bricks = Job {
+    grid,
+    stock: held,
+    shop: seller,
+    budget,
+    seed: 1,
+    work,
+    polish_work: work / 50,
+  }.best_bricks(none)
+
+  expect validity.are_valid(bricks, model, seller.added_to(held))
+  found = rank(bricks, held, seller, budget)
+  "{found.loose_cubes} loose, {found.bricks_bought} for {found.total}"
+}
+
+test "of two plans with one total, the one that buys fewer bricks wins" {
+  expect outcome("BBBB/RRRR", "1 1x4 blue", "9 1x1 red @ 1\n9 1x2 red @ 2") == "0 loose, 2 for 4.00"
+  expect outcome("BBBB/RRRR", "1 1x4 blue\n2 1x1 red", "9 1x2 red @ 0") == "0 loose, 1 for 0.00"
+}
+
+test "a kind is only bought while its cheap line lasts" {
+  prices = "1 1x2 red @ 0.01\n9 1x2 red @ 0.21\n9 1x1 red @ 0.10"
+  expect outcome("BBBB/RRRR", "1 1x4 blue", prices) == "0 loose, 3 for 0.21"
+}
+
+// Each of the three arms needs a 1x4, and the top one a blue one.
+const comb = "RRRR/R/RRRR/R/BBBB"
+const singles = "99 1x1 red\n99 1x1 blue"
+
+test "with no budget, a join is worth any price" {
+  prices = "9 1x4 red @ 0.01\n9 1x4 blue @ 1000000\n9 1x2 blue @ 0.01"
+  expect outcome(comb, singles, prices) == "0 loose, 3 for 1000000.02"
+}
+
+test "a budget that can't join everything joins what it can" {
+  prices = "9 1x4 red @ 1\n9 1x4 blue @ 2"
+  expect outcome(comb, singles, prices, 4) == "0 loose, 3 for 4.00"
+  expect outcome(comb, singles, prices, 3.99) == "3 loose, 2 for 2.00"
+  expect outcome(comb, singles, prices, 1) == "6 loose, 1 for 1.00"
+  expect outcome(comb, singles, prices, 0) == "9 loose, 0 for 0.00"
+}
+
+test "a brick is bought in order to free one that makes a join" {
+  expect outcome(
+    "RRRR/BBBB/B/RRRR",
+    "1 1x4 red\n4 1x1 red\n1 1x4 blue\n1 1x1 blue",
+    "9 1x4 red @ 5",
+  ) == "0 loose, 0 for 0.00"
+  expect outcome(
+    "RRRR/BBBB/B/RRRR",
+    "1 1x4 red\n1 1x4 blue\n1 1x1 blue",
+    "9 1x4 red @ 5\n9 1x2 red @ 1",
+  ) == "0 loose, 2 for 2.00"
+}
+
+test "the largest counts, sizes and prices don't overflow" {
+  huge = Int.max_value()
+  box = "{huge} 1x1 red\n{huge} 1x1 pink\n{huge} 1x1 gray\n1 1x2 red"
+  prices = "{huge} {huge}x{huge} red @ 1\n{huge} 1x1 red @ 1\n{huge} 1x2 red @ 1000000\n{huge} 1x2 red @ 999999"
+  expect outcome("RRR/RRR", box, prices) == "0 loose, 1 for 999999.00"
+}
