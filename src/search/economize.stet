@@ -1,9 +1,29 @@
 // Lowers the bill for a layout.
 import ./bill { Spending, usual_thrift }
 import ./balance { is_clear_gain, moves_per_pool, place_to_relieve }
+import ./cover { cover_layers }
 import ./grid { Grid }
 import ./rework { Change, reshape }
 import ./state { Search }
+
+// Covering this many cubes takes about as long as a move.
+const cubes_per_move = 20
+
+// Covers the whole model again and again, and keeps the cover with the lowest bill. With few small
+// bricks in stock, one cover can need ten times as much bought as the next.
+pub fn cover_cheaply(edit search: Search, grid: Grid, work: Int) {
+  limit = search.work_done + work
+  edit layout = search.layout
+  while search.work_done < limit {
+    search.work_done += grid.cubes.size.ceil_div(cubes_per_move)
+    (lifted, lowest) = (layout.laid_pieces(), layout.supply.spent())
+    for piece in lifted { layout.lift(grid, piece) }
+    cover_layers(edit layout, grid, edit search.rng)
+    if layout.supply.spent() >= lowest {
+      Change { lifted, laid: layout.laid_pieces() }.undo(edit layout, grid)
+    }
+  }
+}
 
 pub type Care = may_loosen | keep_attached
 

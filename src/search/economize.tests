@@ -23,6 +23,10 @@ test "economizing never raises the bill, and with care it never loosens the layo
   grid = Grid(model_of(layers))
   var layout = Layout(grid, Supply(stock.parse(box), grid, shop.parse(prices)))
   cover_layers(edit layout, grid, edit rng)
+  var covering = Search { layout, rng }
+  cover_cheaply(edit covering, grid, 10)
+  expect covering.layout.supply.spent() <= layout.supply.spent()
+
   for care in Care.all {
     var search = Search { layout, rng }
     economize(edit search, grid, 200, care)

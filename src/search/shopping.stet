@@ -9,7 +9,7 @@ import ./balance { balance }
 import ./bill { Spending, low_thrift }
 import ./chase { chase_ends }
 import ./cover { cover_layers }
-import ./economize { economize }
+import ./economize { cover_cheaply, economize }
 import ./grid { Grid }
 import ./layout { Layout, Piece }
 import ./paint
@@ -97,8 +97,9 @@ fn Job.economize_from_several_starts(self, edit search: Search) {
   limit = search.work_done + @work / 2
   var cheapest = copy search.layout
   loop {
+    cover_cheaply(edit search, @grid, @work / 20)
     economize(edit search, @grid, @work / 6, :may_loosen)
-    if search.layout.supply.spent() < cheapest.supply.spent() { cheapest = search.layout }
+    if search.layout.supply.spent() < cheapest.supply.spent() { cheapest = copy search.layout }
     if search.work_done >= limit or cheapest.supply.spent().bricks_bought == 0 { break }
     for piece in search.layout.laid_pieces() { search.layout.lift(@grid, piece) }
     cover_layers(edit search.layout, @grid, edit search.rng)
