@@ -9,6 +9,7 @@ import ./balance { balance }
 import ./bill { Spending, low_thrift }
 import ./chase { chase_ends }
 import ./cover { cover_layers }
+import ./crumble { crumble_overdrawn }
 import ./economize { cover_cheaply, economize }
 import ./grid { Grid }
 import ./layout { Layout, Piece }
@@ -83,6 +84,7 @@ fn Job.start(self, own: Layout?) -> Search {
 fn Job.pay_little(self, edit search: Search) {
   balance(edit search, @grid, @work)
   if search.layout.supply.overdraft > 0 { retile_overdrawn(edit search, @grid, @work) }
+  if search.layout.supply.overdraft > 0 { crumble_overdrawn(edit search.layout, @grid) }
   if search.layout.supply.overdraft > 0 { return }
 
   @economize_from_several_starts(edit search)

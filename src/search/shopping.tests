@@ -68,3 +68,9 @@ test "the largest counts, sizes and prices don't overflow" {
   prices = "{huge} {huge}x{huge} red @ 1\n{huge} 1x1 red @ 1\n{huge} 1x2 red @ 1000000\n{huge} 1x2 red @ 999999"
   expect outcome("RRR/RRR", box, prices) == "0 loose, 1 for 999999.00"
 }
+
+test "with a 1x1 on sale for every cube, there's a plan however little work is done" {
+  layers = "RRRR RRRR RRRR/RRRR RGGR RRRR/BBBB BBBB BBBB"
+  prices = "22 1x1 red @ 9\n2 1x1 green @ 0.01\n12 1x1 blue @ 9\n1 1x4 tan @ 0.01\n1 2x2 tan @ 0.01"
+  _ = outcome(layers, each("", "1 3x4 red", "9 2x3 pink\n1 1x2 blue"), prices, work: 0)
+}

@@ -27,6 +27,9 @@ pub type Supply {
   pub readonly overdraft: Int = 0,  // in studs, added up over the pools
 }
 
+// The 1x1 is always the first of the shapes.
+pub const one_by_one = 0
+
 const first_price_per_stud = 100
 const price_step = 20
 
