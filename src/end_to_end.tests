@@ -3,11 +3,13 @@
 import random
 import ./brick { Brick }
 import ./drawing
+import ./order { Order }
 import ./planner
 import ./read_back { Part, Place, Printout, part_at, read_back }
 import ./report
 import ./samples { brick_at }
 import ./sections
+import ./shop
 import ./stock
 
 const side = 5
@@ -164,8 +166,15 @@ fn expect_loose_sections(printout: Printout, parts: [Part]) {
 }
 
 // Prints the bricks, and expects every part of the report to show just those.
-fn printout_of(bricks: [Brick], palette: Map<Char, Text>, box: [Text]) -> Printout {
-  printout = read_back(report.write(sections.split(bricks), palette, stock.parse(stock_file(box))))
+fn printout_of(
+  bricks: [Brick],
+  palette: Map<Char, Text>,
+  box: [Text],
+  order: Order? = none,
+) -> Printout {
+  printout =
+    read_back(report.write(sections.split(bricks), palette, stock.parse(stock_file(box)), order))
+  expect printout.bricks_to_buy.is_empty() == (order is none)
   parts = bricks.map(part_of)
   expect printout.colors.values().sorted() == Set.of(parts.map(part => part.color)).keys().sorted()
   expect_layers(printout, parts)
@@ -174,17 +183,20 @@ fn printout_of(bricks: [Brick], palette: Map<Char, Text>, box: [Text]) -> Printo
   printout
 }
 
+fn expect_model(parts: [Part], cubes: Map<Place, Text>) {
+  expect places_of(parts) == cubes.keys().sorted()
+  for place, color in colors_of(parts) {
+    expect cubes.get(place) == color or not is_seen(place, cubes)
+  }
+}
+
 // Plans the cubes, and expects what's printed to fill them, show their colors and stay in stock.
 fn planned_by_the_rules(cubes: Map<Place, Text>, box: [Text]) -> Printout {
   drawn = drawing.parse(model_file(cubes))
   bricks = planner.plan(drawn.model, stock.parse(stock_file(box))).bricks
   printout = printout_of(bricks, drawn.palette, box)
   parts = printout.layers.flat_map(layer => layer.parts)
-  expect places_of(parts) == cubes.keys().sorted()
-  for place, color in colors_of(parts) {
-    expect cubes.get(place) == color or not is_seen(place, cubes)
-  }
-
+  expect_model(parts, cubes)
   for (name, used) in counted(parts) { expect used <= box.count(held => held == name) }
   printout
 }
@@ -263,4 +275,86 @@ test "any bricks are printed as they are" (seed: Int) {
     is_lettered = palette.values().has(color)
     expect if is_lettered { palette.get(Char(mark[0])) == color } else { mark.to_int() is not none }
   }
+}
+
+// One brick that's on sale.
+type Offer { name: Text, cents: Int }
+
+fn money(cents: Int) -> Text { "{cents / 100}.{(cents % 100).zero_pad(2)}" }
+
+// Goes shopping for the parts one at a time. Returns what's bought, and leaves what's unused.
+fn go_shopping(parts: [Part], edit box: List<Text>, edit offers: List<Offer>) -> List<Offer> {
+  var bought = List<Offer>()
+  offers.sort_by(offer => offer.cents)
+  for name in parts.map(sort_of).sorted().map(name_of) {
+    if box.find(name) is some(at) {
+      _ = box.remove(at)
+    } else {
+      at = offers.find_where(offer => offer.name == name) else panic("{name} is sold out")
+      bought.push(offers.remove(at))
+    }
+  }
+
+  bought
+}
+
+// Plans the cubes with a shop, and expects the shopping list to be right. Returns its total.
+fn bought_by_the_rules(cubes: Map<Place, Text>, box: [Text], offers: [Offer], budget: Int) -> Int {
+  drawn = drawing.parse(model_file(cubes))
+  seller = shop.parse(offers.map(offer => "1 {offer.name} @ {money(offer.cents)}").join("\n"))
+  held = stock.parse(stock_file(box))
+  plan = planner.plan(drawn.model, held, shop: seller, budget: shop.parse_price(money(budget)))
+  printout = printout_of(plan.bricks, drawn.palette, box, plan.order)
+  parts = printout.layers.flat_map(layer => layer.parts)
+  expect_model(parts, cubes)
+  expect printout.loose_sections == ["Loose sections: none"]
+
+  var unused = copy box, unsold = copy offers
+  bought = go_shopping(parts, edit unused, edit unsold)
+  total = bought.sum(offer => offer.cents)
+  lines = bought
+    .group_by(offer => "{offer.name} @ {money(offer.cents)}")
+    .map((line, group) => "{group.size} {line}")
+  expect printout.bricks_to_buy == ["Bricks to buy: {bought.size}, for {money(total)}"] + lines
+
+  for part in parts.filter(part => not part.places.any(place => is_seen(place, cubes))) {
+    name = name_of(sort_of(part))
+    size = name.trim_suffix(part.color)
+    dearest =
+      bought.filter(offer => offer.name == name).map(offer => offer.cents).max() else continue
+    expect not unused.any(other => other.starts_with(size))
+    expect not unsold.any(offer => offer.name.starts_with(size) and offer.cents < dearest)
+  }
+
+  total
+}
+
+test "a build whose box lacks some bricks is planned in one piece, for no more than those cost" {
+  set_time_limit(120s)
+  seed = each(0..8)
+  build = random_build(seed)
+  var rng = random.new(seed), box = box_for(build), offers = List<Offer>()
+  for _ in 0..box.size.ceil_div(3) {
+    offers.push(Offer { name: box.remove(rng.below(box.size)), cents: rng.below(150) })
+  }
+
+  budget = offers.sum(offer => offer.cents)
+  for _ in 0..40 {
+    name = "1x{1 + rng.below(3)} {["red", "blue", "pink", "gray"][rng.below(4)]}"
+    offers.push(Offer { name, cents: 10 * rng.below(5) })
+  }
+
+  expect bought_by_the_rules(colors_of(build), box, offers, budget) <= budget
+}
+
+// The five spare 1x1s and the four cheapest that the skin leaves go into the core.
+test "a block's core is filled from the box, and then from the shop's cheapest" {
+  cubes = colors_of(List.filled_by(3, layer => part_at((layer, 0, 0), side, side, "red")))
+  box = [(2, "5x5 red"), (14, "1x1 red"), (5, "1x1 pink")].flat_map(
+    ((count, name)) => List.filled(count, "{name}")
+  )
+  offers = [(3, "red", 1), (9, "red", 9), (2, "gray", 2), (9, "pink", 3)].flat_map(
+    ((count, color, cents)) => List.filled(count, Offer { name: "1x1 {color}", cents })
+  )
+  expect bought_by_the_rules(cubes, box, offers, budget: 100) == 3 * 1 + 2 * 2 + 3
 }

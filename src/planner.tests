@@ -1,10 +1,14 @@
 import ./samples { brick_at, model_of }
+import ./shop
 import ./stock { Shape }
 
 fn planned(layers: Str, box: Str) -> List<Brick> { plan(model_of(layers), stock.parse(box)).bricks }
 
-fn refusal(layers: Str, box: Str) -> Refusal? {
-  _ = planned(layers, box) catch Refusal(reason) { return reason }
+fn refusal(layers: Str, box: Str, prices: Str = "") -> Refusal? {
+  _ = plan(model_of(layers), stock.parse(box), shop: shop.parse(prices)) catch Refusal(reason) {
+    return reason
+  }
+
   none
 }
 
@@ -119,4 +123,34 @@ test "any block that one kind of brick fills is planned, with or without bricks 
   needed = layers * rows * columns / (short * long)
   box = "{needed * rng.between(1, 2)} {short}x{long} red"
   expect planned(red_block(layers, rows, columns), box).size == needed
+}
+
+test "a plan that holds together isn't changed by a shop, even a free one" {
+  model = model_of(List.filled(12, "RR RR/BB BB").join("/"))
+  (box, seed, effort) = (stock.parse("24 1x2 red\n12 2x2 blue"), each(1, 2), each(1, 2))
+  expect plan(model, box, seed, effort, shop.parse("99 2x2 red @ 0"))
+    == plan(model, box, seed, effort)
+}
+
+// The 1x2s would save bricks, but only a 1x4 could hold the arm's tip.
+test "a loose plan is kept if buying would leave it as loose" {
+  set_time_limit(120s)
+  (model, box) =
+    (model_of("RRRR/B/BBB/RRR"), stock.parse("9 1x1 red\n1 1x3 red\n1 1x1 blue\n1 1x3 blue"))
+  expect plan(model, box, shop: shop.parse("9 1x2 red @ 0")) == plan(model, box)
+}
+
+test "there's a plan if the shop and the budget just cover what the last try lacked" {
+  set_time_limit(120s)
+  (layers, box) = each(("RRR/RRRRR", "9 1x2 red"), (block, "26 1x1 red\n1 4x4 pink"))
+  some(:not_found(lacked)) = refusal(layers, box) else panic("the search should give up")
+  prices = shop.parse(lacked.map((kind, count) => "{count} {kind.name()} @ 1").join("\n"))
+  budget = shop.parse_price("{lacked.values().sum()}")
+  expect plan(model_of(layers), stock.parse(box), shop: prices, budget: budget) succeeds
+}
+
+test "with a shop, a search that gives up says what neither had" {
+  set_time_limit(120s)
+  one_more = Map.of_pairs([(Kind { color: "red", shape: Shape(1, 1) }, 1)])
+  expect refusal("RRRRR", "1 1x2 red", "9 1x2 red @ 1") == :not_found(one_more)
 }

@@ -8,11 +8,12 @@ pub data Part { color: Text, places: List<Place> }
 
 pub data Layer { heading: Text, parts: List<Part>, loose: List<Part>, dots: List<Place> }
 
-// The last two have a line for each item, with single spaces between its words.
+// The last three have a line for each item, with single spaces between its words.
 pub data Printout {
   colors: Map<Text, Text>,  // by mark
   layers: List<Layer>,
   bricks_used: List<Text>,
+  bricks_to_buy: List<Text>,
   loose_sections: List<Text>,
 }
 
@@ -27,7 +28,7 @@ pub fn part_at(corner: Place, rows: Int, columns: Int, color: Str) -> Part {
 pub fn read_back(plan: Str) -> Printout {
   var paragraphs = List<List<Text>>()
   for line in plan.lines() {
-    if ["Colors: ", "Layer ", "Bricks used", "Loose sections"].any(
+    if ["Colors: ", "Layer ", "Bricks used", "Bricks to buy", "Loose sections"].any(
       start => line.starts_with(start)
     ) {
       paragraphs.push([])
@@ -47,11 +48,14 @@ pub fn read_back(plan: Str) -> Printout {
     colors[mark] = color
   }
 
+  has_shop = paragraphs[paragraphs.size - 2][0].starts_with("Bricks to buy")
+  to_buy: List<Text> = if has_shop { paragraphs.remove(paragraphs.size - 2) } else { [] }
   layer_count = paragraphs.size - 3
   Printout {
     colors,
     layers: List.filled_by(layer_count, index => read_layer(index, paragraphs[index + 1], colors)),
     bricks_used: paragraphs[layer_count + 1].map(line => line.words().list().join(" ")),
+    bricks_to_buy: to_buy.map(line => line.words().list().join(" ")),
     loose_sections: paragraphs[layer_count + 2].map(line => line.words().list().join(" ")),
   }
 }

@@ -106,8 +106,9 @@ const highest_rate = 4
 // What the search is charged for one more such brick.
 pub fn Bill.surcharge(self, need: Need) -> Int {
   cost = @cost_of(need)
-  most = highest_rate * @thrift * (@racks[need.shape].studs + 1)
-  if cost.bricks_bought == 0 { return cost.bricks_lacking * most }
+  studs = @racks[need.shape].studs
+  if cost.bricks_bought == 0 { return cost.bricks_lacking * @thrift * studs }
+  most = highest_rate * @thrift * (studs + 1)
   (F64(@thrift) * (F64(cost.cents) / @cents_per_stud + studs_per_purchase)).to_int_clamped(0, most)
 }
 
