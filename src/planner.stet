@@ -99,7 +99,10 @@ fn search(
   // This is just what a run without the shop would try.
   has_enough_studs = shortage.find(model, stock).is_empty()
   own = if has_enough_studs { some(lay_out(grid, stock, seed, effort).layout) } else { none }
-  (work, polish_work) = (work_for(grid, effort), polish_for(grid, effort))
+
+  // That try takes much of the time, and then it gives the rest a head start.
+  work = work_for(grid, effort) / (if has_enough_studs { 2 } else { 1 })
+  polish_work = polish_for(grid, effort)
   shopping.Job { grid, stock, shop, budget, seed, work, polish_work }.best_bricks(own)
 }
 

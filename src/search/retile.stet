@@ -8,6 +8,7 @@ import ./grid { Grid }
 import ./layout { Footprint, Layout, Piece, fit }
 import ./rework { Change }
 import ./state { Search }
+import ./supply { Need }
 
 // Which piece to try first. Staggering gives the best cover, and plain rows are likelier to fit.
 type Preference = staggered | along_rows | along_columns
@@ -139,6 +140,10 @@ fn strands_a_cube(layout: Layout, grid: Grid, piece: Piece) -> Bool {
 
 // Whether the footprint fits somewhere over this cube.
 fn has_room(layout: Layout, grid: Grid, cube: Int, footprint: Footprint) -> Bool {
+  // A box that nearly suffices has run out of most shapes, so this saves trying every place.
+  need = Need { shape: footprint.shape, color: grid.cubes[cube].color }
+  if not layout.supply.has(need) { return false }
+
   var top = cube
   for _ in 0..footprint.rows {
     var corner = top
