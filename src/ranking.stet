@@ -18,6 +18,10 @@ pub data Rank {
 
 pub Rank is Ordered
 
+pub fn Rank.is_looser_than(self, other: Rank) -> Bool {
+  (@loose_cubes, @loose_sections) > (other.loose_cubes, other.loose_sections)
+}
+
 pub fn rank(bricks: [Brick], stock: Stock, shop: Shop, budget: Price?) -> Rank {
   order = Order(bricks, stock, shop)
   groups = sections.split(bricks)

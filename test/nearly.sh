@@ -1,7 +1,7 @@
 #!/bin/sh
 # Plans models of a few thousand cubes, and takes a few bricks out of a box of just those that were
 # used. With a shop that sells everything, each has to hold together again within 10 s, for at most a
-# quarter more than those bricks cost.
+# quarter more than those bricks cost. It then has to do so on a budget of just what it paid.
 set -eu
 
 for color in red white gray; do
@@ -40,6 +40,10 @@ try_model() {
   paid=$(awk '/^Bricks to buy/ { sub(/\./, "", $6); print $6 + 0 }' plan)
   [ "$paid" -gt 0 ] && [ $((4 * paid)) -le $((5 * lacking)) ] ||
     { echo "$1 lacks $lacking cents' worth of bricks, and buys $paid"; exit 1; }
+
+  budget=$(awk '/^Bricks to buy/ { print $6 }' plan)
+  timeout 10 "$PROGRAM" model stock --shop shop --budget "$budget" > plan ||
+    { echo "$1 exits with $? on a budget of $budget"; exit 1; }
 }
 
 usual='1x1 1x2 1x3 1x4 1x6 1x8 2x2 2x3 2x4 2x6 2x8'

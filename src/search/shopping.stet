@@ -68,6 +68,10 @@ fn Job.has_seams(self, layout: Layout) -> Bool {
   not seams_between(survey(layout, @grid), @grid).is_empty()
 }
 
+fn Job.is_over_budget(self, layout: Layout) -> Bool {
+  @budget is some(most) and layout.supply.spent().cents > most.units
+}
+
 fn Job.start(self, own: Layout?) -> Search {
   var layout = Layout(@grid, Supply(@stock, @grid, @shop)), rng = random.new(@seed)
   for piece in own?.laid_pieces() else [] {
@@ -96,12 +100,13 @@ fn Job.pay_little(self, edit search: Search) {
 // A flaw can run across a whole layer, and then a new cover is likelier to be rid of it than a
 // move.
 fn Job.economize_from_several_starts(self, edit search: Search) {
-  limit = search.work_done + @work / 2
+  started = search.work_done
   var cheapest = copy search.layout
   loop {
     cover_cheaply(edit search, @grid, @work / 20)
     economize(edit search, @grid, @work / 6, :may_loosen)
     if search.layout.supply.spent() < cheapest.supply.spent() { cheapest = copy search.layout }
+    limit = started + (if @is_over_budget(cheapest) { @work } else { @work / 2 })
     if search.work_done >= limit or cheapest.supply.spent().bricks_bought == 0 { break }
     for piece in search.layout.laid_pieces() { search.layout.lift(@grid, piece) }
     cover_layers(edit search.layout, @grid, edit search.rng)
@@ -110,7 +115,7 @@ fn Job.economize_from_several_starts(self, edit search: Search) {
   search.layout = cheapest
 }
 
-// Polishing weighs cubes against sections, so it can lower a plan's rank. It wins a tie.
+// Polishing weighs cubes against sections, so it can make a plan worse. It wins a tie.
 fn Job.finish(self, edit search: Search, edit candidates: List<Candidate>) {
   rough = @judge(search.layout)
   if search.layout.supply.overdraft == 0 {
@@ -130,14 +135,11 @@ fn Job.buy_joins(self, edit search: Search, edit candidates: List<Candidate>) {
   loop {
     @join_within(edit search, allowance)
     @finish(edit search, edit candidates)
-    cents = if @budget is some(most) and search.layout.supply.spent().cents > most.units {
-      most.units
-    } else if search.work_done < @work * 3 / 2 {
-      best_of(candidates).rank.total.units - 1
-    } else {
-      return
-    }
+    if search.work_done >= @work * 3 / 2 and not @is_over_budget(search.layout) { return }
 
+    best = best_of(candidates).rank
+    is_held_back = candidates.any(other => best.is_looser_than(other.rank))
+    cents = if is_held_back and @budget is some(most) { most.units } else { best.total.units - 1 }
     if cents < cheapest.supply.spent().cents { return }
     allowance = Spending { cents, bricks_bought: @grid.cubes.size }
     search.layout = cheapest
