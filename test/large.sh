@@ -32,3 +32,12 @@ studs=$(awk '/^Bricks used/ { listing = 1 }
 [ "$studs" -eq "$cubes" ] || { echo "$studs studs are listed for $cubes cubes"; exit 1; }
 
 "$PROGRAM" model stock | cmp - plan
+
+# Without the gray bricks, most of the core has to be bought, in the cheaper of two colors.
+grep -v gray stock > small.stock
+sed -n 's/gray/gray @ 0.07/p' stock > shop
+sed -n 's/4000\(.*\)gray/99999\1tan @ 0.05/p' stock >> shop
+"$PROGRAM" model small.stock --shop shop > plan
+bought=$(awk '$2 == 0 && $4 == "tan" { total += $1 } END { print total }' plan)
+total=$(printf '%d.%02d' $((bought * 5 / 100)) $((bought * 5 % 100)))
+grep -qx "Bricks to buy: $bought, for $total" plan

@@ -1,7 +1,7 @@
 #!/bin/sh
 # Plans models of a few thousand cubes, and takes a few bricks out of a box of just those that were
-# used. With a shop that sells everything, each has to hold together again within 10 s, for at most a
-# quarter more than those bricks cost. It then has to do so on a budget of just what it paid.
+# used. With a shop that sells everything, each has to hold together again within 10 s, for at most
+# a quarter more than those bricks cost. It then has to do so on a budget of just what it paid.
 set -eu
 
 for color in red white gray; do
