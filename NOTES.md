@@ -30,7 +30,7 @@ None.
 - A hidden brick takes the color that I have the most to spare of. If I have none of its size left, it's the cheapest of that size that the shop has left. In the diagrams, a color that has no letter in the model gets a number.
 - Every slab of two layers with even sides from 2 to 32 holds together in plenty of 2x4s and 2x2s, with the default seed and effort, in under 10 seconds.
 - Large bricks get no shorter search than small ones, though it takes longer.
-- When the search gives up, it lists the bricks that its last try lacked. Fewer might do.
+- When the search gives up, it lists the bricks that its last try lacked. Fewer might do. With a shop, they're what neither file had, for whichever try lacked the fewest.
 - The same files, seed, effort and budget always give the same plan.
 - A shop's lines for one kind at one price add up, as a stock's do. A color's name may hold an @, since the price follows the last one.
 - A budget is written like a price, so it's at most 1000000. A total may be higher.

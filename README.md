@@ -1,6 +1,6 @@
 # Staggered Brick Model Builder
 
-`bricks` rebuilds a model of colored cubes from the toy bricks that you have. It staggers the joints so that the layers hold together, and fills hidden places with any color that's spare. It prints a diagram of each layer, the bricks used and any sections that remain loose.
+`bricks` rebuilds a model of colored cubes from the toy bricks that you have. It staggers the joints so that the layers hold together, and fills hidden places with any color that's spare. It prints a diagram of each layer, the bricks used and any sections that remain loose. Given a seller's price list, it also tells you which bricks to buy.
 
     stet build -o tmp/bricks
     tmp/bricks examples/duck.model examples/box.stock
@@ -57,33 +57,66 @@ Likely slips are refused, with the line's number:
 | 0 | The plan holds together. |
 | 1 | There's a plan, but part of it is loose. |
 | 2 | An argument or a file is wrong. |
-| 3 | There's no plan: the stock has too few studs, or the search gave up. The message says which. |
+| 3 | There's no plan: the stock and any shop have too few studs, the search gave up, or it only found plans over the budget. The message says which. |
 | 4 | The plan couldn't be written. |
 | 141 | The plan's reader went away, as with `\| head`. |
+
+## Buying bricks
+`--shop FILE` names a price list. Each line is a stock line, then `@` and the price of one brick, from 0 to 1000000 with at most two decimals. A kind may have several lines, and the stock's slips are refused here too. `--budget PRICE` caps the total. This is post.shop:
+
+    5 1x2 red @ 0.10
+    2 1x2 red @ 0.04
+    20 1x1 red @ 0.06
+
+For a post of four `RR` layers, and a stock of `1 1x2 red`, `tmp/bricks post.model post.stock --shop post.shop --budget 0.50` ends with:
+
+    Bricks used: 4
+      used  in stock  brick
+         4         1  1x2 red
+
+    Bricks to buy: 3, for 0.18
+      2 1x2 red @ 0.04
+      1 1x2 red @ 0.10
+
+    Loose sections: none
+
+With `--budget 0.17` there's no plan, and you're told that the lowest total was 0.18.
+
+Few loose cubes and sections come first, then a low total, then few bricks bought, and then staggering. **With no budget, it pays any price to leave less loose,** even for a model that can never hold together, such as a single layer.
+- If your own bricks give a plan that holds together, you get that plan and buy nothing. If they give a loose one, you only buy to make it less loose.
+- If the search gives up without the shop, and the shop and the budget cover what it lacked, you get a plan. So you do with no budget, if there's a 1x1 on sale for every cube in its drawn color.
+- Of each kind, you use all of your own, and then buy from the cheapest line first. A hidden brick is only bought if you have none of its size to spare, and then in the cheapest color.
 
 ## The search
 It covers each layer, and reworks a few bricks at a time until they fit the stock. Where that fails, it covers that part of the layer again by backtracking. It then retries the layers around loose sections. If some are still loose, it shifts bricks one after another across the layers, so that chains of bricks can join end to end, as they have to in a base of 2x4s and 2x2s. Last, it tidies the joints. It isn't exhaustive, so it can miss a plan or a way to attach a section, mostly when there's hardly a brick to spare or the stock has only one or two sizes. A two-layer base of 2x4s and 2x2s may be left loose if it's larger than about 40x40. `--effort 10` searches up to ten times as long, and `--seed 2` makes other choices.
 
-With bricks of up to 2x8, a few thousand cubes take up to three seconds, and a million take 15 seconds to a minute. Larger bricks are slower, above all when something can't be attached: a single layer of a thousand or two cubes takes about 10 seconds with bricks of up to 16x16, and 20 with a 32x32.
+With a shop, it first searches without it. If that gives no plan, it looks for the cheapest one. It then buys what joins any loose sections, and trims the bill again. The total is low, but may not be the lowest, so a very tight budget may need more effort or another seed.
+
+With bricks of up to 2x8, a few thousand cubes take up to four seconds, or eight with a shop, and a million take 15 seconds to about a minute. Larger bricks are slower, above all when something can't be attached: a single layer of a thousand or two cubes takes about 10 seconds with bricks of up to 16x16, and 20 with a 32x32.
 
 ## What's proved, and what's tested
-The proofs start from the model and the stock as they were read, and stop at the sections that are handed over to be written out.
+The proofs start from the model, the stock, the shop and the budget as they were read, and stop at the sections and the shopping list that are handed over to be written out.
 
 The search itself isn't proved. **Every plan is checked at run time, before it's printed,** and one that fails is never printed. That check is proved to pass a plan exactly when:
 - Every cube is in exactly one brick, and no brick sticks out of the model.
 - Every visible cube has the color that you drew. A cube is visible if a path of empty places leads outside from one of its faces, so the walls of every sealed hollow are hidden.
-- No kind of brick is used more often than the stock holds it, whichever way it's turned.
+- No kind of brick is used more often than the stock and any shop hold it, whichever way it's turned.
 
 These are **proved** too:
+- The shopping list is exactly what the checked plan uses beyond your stock, and never has more than the shop offers at a price. No brick is bought while one of its kind is left for less.
+- The total is exactly the list's cost. It's checked against the budget on every run, and a plan that's over it is never printed.
 - The sections hold each brick of the checked plan once, and no other bricks. Two bricks are in one section exactly when a chain of overlaps between adjacent layers joins them.
 - The section with the most cubes comes first, and of two equal ones, the one that starts earlier.
 - Once a plan is printed, the exit code is 0 if such a chain joins every two of its bricks, and 1 if not. A run that fails to read its files, find a plan or write it out never exits with 0 or 1.
-- The stock is only called too small when no plan at all keeps the three rules above, and the cubes and studs are then counted correctly. A stock with enough studs may have no plan either, and then the search gives up.
-- It's only said to have given up when the stock has enough studs, and its last try used more of some brick than the stock holds.
+- The stock, with any shop, is only called too small when no plan at all keeps the three rules above, and the cubes and studs are then counted correctly. A stock with enough studs may have no plan either, and then the search gives up.
+- It's only said to have given up when the stock and any shop have enough studs, and its last try used more of some brick than they hold.
+- It's only said to be over the budget when the plan that the search chose keeps the three rules and costs more, and the total that's given is that plan's.
 
 These are **only tested:**
-- Reading the files, the wording of messages, and which exit code each failure gets.
-- Writing the plan out: the key, the diagrams with their dots and `!` marks, and the lists of bricks and loose sections. Separate code reads all of those back and compares them with the bricks, up to row and column 1,000.
+- Reading the files and the budget, the wording of messages, and which exit code each failure gets.
+- Writing the plan out: the key, the diagrams with their dots and `!` marks, and the lists of bricks used, bricks to buy and loose sections. Separate code reads all of those back and compares them with the bricks, up to row and column 1,000.
 - That the search finds a plan, staggers its joints, uses spare colors and attaches what it can, and that it says so when it gives up.
 - That each of the 136 slabs of two layers with even sides from 2 to 32 holds together in 2x4s and 2x2s, within 10 seconds, and that 24 ragged bases, each known to have such a plan, hold together too.
+- How a plan is chosen with a shop: that a plan of your own bricks is kept or made less loose, the two cases in which you always get a plan, the colors of hidden bricks, and that the total is the lowest found.
+- That six models of a few thousand cubes, whose boxes lack one brick in 50, hold together within 10 seconds for at most a quarter more than those bricks cost.
 - That a seed always gives the same plan, that another may give another, and that more effort gives each stage of the search more work.
