@@ -1,7 +1,8 @@
 # Notes
 
 ## Open questions
-None.
+- Should `--budget` cover the postage too? It does here, since the budget caps the total and the total includes postage (rule 9). So a brick that would leave less loose isn't bought if its postage would break the budget.
+- Is `--postage 0` without `--shop` a mistake? A postage needs a shop, but one of 0 is the same as none. It's refused here, as `--budget 0` is.
 
 ## Rules that must always hold
 1. Every cube of my model is in exactly one brick, and no brick sticks out of the model.
@@ -12,8 +13,9 @@ None.
 6. I'm only told that my stock is too small, alone or with the shop, when it really is. A search that gives up says so.
 7. A file with one of the three slips that README.md lists is refused with its line's number, and no other file is taken for one.
 8. The shopping list is exactly what the plan uses beyond my stock, and never more than the shop offers at that price.
-9. The total is exactly the list's cost, and never over my budget.
+9. The total that's printed is exactly what I'll pay the seller, for the list's bricks and any postage, and is never over my budget.
 10. Bought bricks keep every rule of fill, color and attachment.
+11. I'm charged postage exactly once if I buy a brick, even one at 0.00, and never if I buy none.
 
 ## Other rules
 - The underside is visible. The walls of a hollow that's sealed on every side are hidden.
@@ -31,11 +33,11 @@ None.
 - Every slab of two layers with even sides from 2 to 32 holds together in plenty of 2x4s and 2x2s, with the default seed and effort, in under 10 seconds.
 - Large bricks get no shorter search than small ones, though it takes longer.
 - When the search gives up, it lists the bricks that its last try lacked. Fewer might do. With a shop, they're what neither file had, for whichever try lacked the fewest.
-- The same files, seed, effort and budget always give the same plan.
+- The same files, seed, effort, budget and postage always give the same plan.
 - A shop's lines for one kind at one price add up, as a stock's do. A color's name may hold an @, since the price follows the last one.
-- A budget is written like a price, so it's at most 1000000. A total may be higher.
+- A budget and a postage are written like a price, so each is at most 1000000. A total may be higher.
 - Of each kind, I use all of my own, and then buy from its cheapest line first. A brick at 0.00 is still bought, and is on the list.
-- If my own bricks give a plan that holds together, a shop doesn't change it. If they give a loose one, I only buy to leave fewer cubes loose, or as many in fewer sections. With no budget, that's worth any price.
-- I get a plan if the shop and the budget cover what the last try without the shop lacked. With no budget, I also get one if the shop has a 1x1 for every cube in its drawn color.
+- If my own bricks give a plan that holds together, a shop doesn't change it. If they give a loose one, I only buy to leave fewer cubes loose, or as many in fewer sections. With no budget, that's worth any price and any postage.
+- I get a plan if the shop and the budget cover what the last try without the shop lacked, and its postage. With no budget, I also get one if the shop has a 1x1 for every cube in its drawn color.
 - When my box nearly suffices, I pay for little more than what's lacking. A few thousand cubes, with bricks of up to 2x8, take under 10 seconds.
-- If the search only finds plans over my budget, it says that no plan was found, and gives the lowest total.
+- If the search only finds plans over my budget, it says that no plan was found, and gives the lowest total, which includes postage.
