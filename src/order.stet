@@ -2,20 +2,22 @@
 import ./brick { Brick }
 import ./shop { Amount, Lot, Price, Shop, count_at, count_of }
 import ./stock { Kind, Stock }
-import ./validity { is_of, missing_from }
+import ./validity { is_of, missing_from, stay_in_stock }
 
 // The cheapest lots come first.
-pub data Order { lots: List<Lot> }
+pub data Order { lots: List<Lot>, postage: Price = 0 }
 
 pub fn Order.brick_count(self) -> Int { @lots.sum(lot => lot.count) }
 
 pub fn Order.total(self) -> Amount {
   claim result.units == cents_for(self)
 
-  @lots.sum(lot => lot.price * lot.count)
+  @lots.sum(lot => lot.price * lot.count) + @postage
 }
 
-pub spec fn cents_for(order: Order) -> Int { order.lots.sum(lot => lot.price.units * lot.count) }
+pub spec fn cents_for(order: Order) -> Int {
+  order.lots.sum(lot => lot.price.units * lot.count) + order.postage.units
+}
 
 pub fn Order.exceeds(self, budget: Price?) -> Bool { budget is some(most) and @total() > most }
 
@@ -29,6 +31,8 @@ pub spec fn is_shopping_list(order: Order, bricks: [Brick], stock: Stock, shop: 
   })
     and are_on_offer(order.lots, shop.lots)
     and are_cheapest(order.lots, shop.lots)
+    and order.lots.is_empty() == stay_in_stock(bricks, stock)
+    and order.postage == if stay_in_stock(bricks, stock) { 0 } else { shop.postage }
 }
 
 pub spec fn beyond_stock(kind: Kind, bricks: [Brick], stock: Stock) -> Int {
@@ -61,8 +65,11 @@ pub fn Order.new(bricks: [Brick], stock: Stock, shop: Shop) -> Order {
   }
 
   claim are_on_offer(result.lots, shop.lots) and are_cheapest(result.lots, shop.lots)
+  claim every lot in result.lots { lot.count > 0 }
+  claim result.postage == if result.lots.is_empty() { 0 } else { shop.postage }
 
-  Order { lots: pick(missing_from(stock, bricks), shop.lots.sorted_by(lot => lot.price)) }
+  lots = pick(missing_from(stock, bricks), shop.lots.sorted_by(lot => lot.price))
+  Order { lots, postage: if lots.is_empty() { 0 } else { shop.postage } }
 }
 
 fn pick(take wanted: Map<Kind, Int>, offered: [Lot]) -> List<Lot> {
@@ -76,6 +83,7 @@ fn pick(take wanted: Map<Kind, Int>, offered: [Lot]) -> List<Lot> {
   }
 
   claim are_on_offer(result, offered) and are_cheapest(result, offered)
+  claim every lot in result { lot.count > 0 }
 
   var bought = List<Lot>()
   for at, lot in offered {

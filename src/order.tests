@@ -1,8 +1,8 @@
 import ./samples { brick_at }
 
-fn order_for(count: Int, box: Str, prices: Str) -> Order {
+fn order_for(count: Int, box: Str, prices: Str, postage: Price = 0) -> Order {
   bricks = List.filled_by(count, layer => brick_at((layer, 0, 0), 1 + layer % 2, 2 - layer % 2))
-  Order(bricks, stock.parse(box), shop.parse(prices))
+  Order(bricks, stock.parse(box), Shop { ..shop.parse(prices), postage })
 }
 
 test "the stock is used up first, and then the cheapest line" {
@@ -18,4 +18,10 @@ test "nothing is ordered while the stock lasts, even for free" {
 
 test "a total is exact, even far above the highest price" {
   expect order_for(1001, "", "{Int.max_value()} 1x2 red @ 999999.99").total() == 1000999989.99
+}
+
+test "postage is charged once for any bricks, even free ones, and not for none" {
+  (used, total) = each((1, "0.00"), (2, "3.50"), (3, "3.60"), (5, "3.80"))
+  order = order_for(used, "1 1x2 red", "1 1x2 red @ 0\n9 1x2 red @ 0.10", postage: 3.50)
+  expect order.brick_count() == used - 1 and "{order.total()}" == total
 }

@@ -49,6 +49,12 @@ pub fn plan(
   claim if succeeds { validity.stay_in_stock(result.bricks, shop.added_to(stock)) }
   claim if succeeds { is_shopping_list(result.order, result.bricks, stock, shop) }
   claim if succeeds { is_in_budget(result.order, budget) }
+
+  // Nothing is ever paid for a plan of one's own bricks.
+  claim if succeeds and validity.stay_in_stock(result.bricks, stock) {
+    cents_for(result.order) == 0
+  }
+
   claim if fails Refusal.too_few_studs(shortages) {
     has_no_plan(model, shop.added_to(stock))
       and shortages.size > 0

@@ -98,6 +98,7 @@ fn bricks_to_buy(order: Order) -> Text {
     for lot in lots { text.add("  {lot.count} {kind.name()} @ {lot.price}\n") }
   }
 
+  if order.postage > 0 { text.add("  postage {order.postage}\n") }
   text
 }
 

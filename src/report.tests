@@ -77,3 +77,14 @@ test "the bricks to buy are in the order of the bricks used, and then cheapest f
 }
 
 expect bricks_to_buy(Order { lots: [] }) == "Bricks to buy: none"
+
+test "postage is the list's last line, and is in the total but not the count" {
+  lots = shop.parse("2 1x2 red @ 0.04\n1 1x1 tan @ 0.10").lots
+  expect bricks_to_buy(Order { lots, postage: 1000000 }) == """
+    Bricks to buy: 3, for 1000000.18
+      2 1x2 red @ 0.04
+      1 1x1 tan @ 0.10
+      postage 1000000.00
+
+    """
+}

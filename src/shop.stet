@@ -19,7 +19,8 @@ pub spec fn count_at(lots: [Lot], kind: Kind, price: Price) -> Int {
   lots.sum(lot => if lot.kind == kind and lot.price == price { lot.count } else { 0 })
 }
 
-pub data Shop { lots: List<Lot> = [] }
+// The postage is a flat charge for one order.
+pub data Shop { lots: List<Lot> = [], postage: Price = 0 }
 
 // All the bricks that a plan could use. No plan has more bricks than an Int can count, so a larger
 // count loses nothing by stopping there.
