@@ -154,3 +154,14 @@ test "with a shop, a search that gives up says what neither had" {
   one_more = Map.of_pairs([(Kind { color: "red", shape: Shape(1, 1) }, 1)])
   expect refusal("RRRRR", "1 1x2 red", "9 1x2 red @ 1") == :not_found(one_more)
 }
+
+// The stock has no blue, so something has to be bought whatever the budget.
+test "adding postage to both the shop and the budget changes no brick" {
+  set_time_limit(120s)
+  (model, box) = (model_of("RRRR/B/RRRR/B/RRRR"), stock.parse("99 1x1 red"))
+  prices = shop.parse("9 1x1 blue @ 0.50\n9 1x4 red @ 1")
+  budget: Price = each(2, 4)
+  plain = plan(model, box, shop: prices, budget: budget)
+  posted = plan(model, box, shop: Shop { ..prices, postage: 3.50 }, budget: budget + 3.50)
+  expect posted.bricks == plain.bricks and posted.order.total() == budget + 3.50
+}

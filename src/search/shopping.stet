@@ -2,7 +2,7 @@
 import random
 import ../brick { Brick }
 import ../ranking { Rank, rank }
-import ../shop { Price, Shop }
+import ../shop { Amount, Price, Shop }
 import ../stock { Shape, Stock }
 import ./attach { attach_sections }
 import ./balance { balance }
@@ -69,7 +69,14 @@ fn Job.has_seams(self, layout: Layout) -> Bool {
 }
 
 fn Job.is_over_budget(self, layout: Layout) -> Bool {
-  @budget is some(most) and layout.supply.spent().cents > most.units
+  @budget is some(most) and layout.supply.spent() > @allowance_for(most)
+}
+
+// The most that the bricks may come to, since a layout's bill leaves out the postage. A total that
+// can't pay for that allows no brick at all, even a free one.
+fn Job.allowance_for(self, total: Amount) -> Spending {
+  if total < @shop.postage { return Spending {} }
+  Spending { cents: (total - @shop.postage).units, bricks_bought: @grid.cubes.size }
 }
 
 fn Job.start(self, own: Layout?) -> Search {
@@ -139,9 +146,9 @@ fn Job.buy_joins(self, edit search: Search, edit candidates: List<Candidate>) {
 
     best = best_of(candidates).rank
     is_held_back = candidates.any(other => best.is_looser_than(other.rank))
-    cents = if is_held_back and @budget is some(most) { most.units } else { best.total.units - 1 }
-    if cents < cheapest.supply.spent().cents { return }
-    allowance = Spending { cents, bricks_bought: @grid.cubes.size }
+    total: Amount = if is_held_back and @budget is some(most) { most } else { best.total - 0.01 }
+    if total < 0 or @allowance_for(total) < cheapest.supply.spent() { return }
+    allowance = @allowance_for(total)
     search.layout = cheapest
   }
 }

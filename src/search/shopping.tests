@@ -4,8 +4,16 @@ import ../stock
 import ../validity
 
 // The loose cubes, the total and the number of bricks bought.
-fn outcome(layers: Str, box: Str, prices: Str, budget: Price? = none, work: Int = 20_000) -> Text {
-  (model, held, seller) = (model_of(layers), stock.parse(box), shop.parse(prices))
+fn outcome(
+  layers: Str,
+  box: Str,
+  prices: Str,
+  budget: Price? = none,
+  work: Int = 20_000,
+  postage: Price = 0,
+) -> Text {
+  (model, held) = (model_of(layers), stock.parse(box))
+  seller = Shop { ..shop.parse(prices), postage }
   grid = Grid(model)
   bricks = Job {
     grid,
@@ -47,6 +55,21 @@ test "a budget that can't join everything joins what it can" {
   expect outcome(comb, singles, prices, 3.99) == "3 loose, 2 for 2.00"
   expect outcome(comb, singles, prices, 1) == "6 loose, 1 for 1.00"
   expect outcome(comb, singles, prices, 0) == "9 loose, 0 for 0.00"
+}
+
+test "a budget joins what it can after postage, and buys nothing if that's too much" {
+  prices = "9 1x4 red @ 1\n9 1x4 blue @ 2"
+  expect outcome(comb, singles, prices, 7.50, postage: 3.50) == "0 loose, 3 for 7.50"
+  expect outcome(comb, singles, prices, 7.49, postage: 3.50) == "3 loose, 2 for 5.50"
+  expect outcome(comb, singles, prices, 4.50, postage: 3.50) == "6 loose, 1 for 4.50"
+  expect outcome(comb, singles, prices, 4.49, postage: 3.50) == "9 loose, 0 for 0.00"
+  expect outcome(comb, singles, prices, 0, postage: 3.50) == "9 loose, 0 for 0.00"
+}
+
+test "free bricks are only bought if the budget covers their postage" {
+  prices = "9 1x4 red @ 0\n9 1x4 blue @ 0.01"
+  expect outcome(comb, singles, prices, 3.50, postage: 3.50) == "3 loose, 2 for 3.50"
+  expect outcome(comb, singles, prices, 3.49, postage: 3.50) == "9 loose, 0 for 0.00"
 }
 
 test "a brick is bought in order to free one that makes a join" {
