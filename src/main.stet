@@ -1,4 +1,4 @@
-// bricks MODEL STOCK [--shop FILE [--budget PRICE]]
+// bricks MODEL STOCK [--shop FILE [--budget PRICE] [--postage PRICE]]
 import cli
 import io
 import ./drawing
@@ -35,7 +35,7 @@ claim before report.write(groups, palette, box, to_buy) {
 claim before describe(lack, _) {
   any drawing.parse(_) returned drawn {
     any stock.parse(_) returned held {
-      any load_shop(_) returned seller {
+      any load_shop(_, _) returned seller {
         has_no_plan(drawn.model, seller.added_to(held))
           and is_real(lack, drawn.model, seller.added_to(held))
       }
@@ -50,11 +50,14 @@ data Options {
   seed: Int = 1,  // another number may give another plan
   effort: planner.Effort = 1,  // search up to this many times as long
   shop: cli.File?,  // bricks that may be bought, in lines such as "40 2x4 red @ 0.12"
-  budget: Text?,  // the most to spend in the shop
-} where budget is none or shop is not none, "--budget needs --shop"
+  budget: Text?,  // the most to spend in the shop, with any postage
+  postage: Text?,  // the seller's flat charge for one order
+}
+  where postage is none or shop is not none, "--postage needs --shop",
+    budget is none or shop is not none, "--budget needs --shop"
 
 Options is cli.Cli {
-  model as "MODEL", stock as "STOCK", budget as "--budget PRICE"
+  model as "MODEL", stock as "STOCK", budget as "--budget PRICE", postage as "--postage PRICE"
 }
 
 table Outcome    | exit_code: u8 {
@@ -78,20 +81,20 @@ fn load<T: Owned>(file: cli.File, parse: fn(Str) -> T fails Mistake) -> T {
   }
 }
 
-fn load_shop(file: cli.File?) -> Shop {
+fn load_shop(file: cli.File?, postage: Price) -> Shop {
   claim if succeeds {
     if file is none {
       result.lots.is_empty()
     } else {
-      any shop.parse(_) returned listed { result == listed }
+      any shop.parse(_) returned listed { result == Shop { ..listed, postage } }
     }
   }
 
   given = file else return Shop {}
-  load(given, shop.parse)
+  Shop { ..load(given, shop.parse), postage }
 }
 
-fn read_budget(typed: Text?) -> Price? {
+fn read_price(option: Str, typed: Text?) -> Price? {
   claim if succeeds {
     if typed is some(text) {
       result is not none and result == shop.parse_price(text)
@@ -100,7 +103,7 @@ fn read_budget(typed: Text?) -> Price? {
     }
   }
 
-  shop.parse_price(try typed) else fail bad_input("--budget: expected {shop.price_form}")
+  shop.parse_price(try typed) else fail bad_input("{option}: expected {shop.price_form}")
 }
 
 fn explain(refusal: Refusal, has_shop: Bool) -> List<Text> {
@@ -129,10 +132,14 @@ fn run(options: Options) -> Outcome {
   claim before planner.plan(_, _, seed, effort, seller, budget) {
     seed == options.seed
       and effort == options.effort
-      and (any load_shop(file) returned listed {
-        identical(file, options.shop) and listed == seller
+      and (any load_shop(file, postage) returned listed {
+        identical(file, options.shop)
+          and listed == seller
+          and any read_price(_, typed) returned charge {
+            typed == options.postage and postage == (charge else 0)
+          }
       })
-      and any read_budget(typed) returned most { typed == options.budget and most == budget }
+      and any read_price(_, typed) returned most { typed == options.budget and most == budget }
   }
 
   claim if succeeds {
@@ -145,10 +152,11 @@ fn run(options: Options) -> Outcome {
     any report.write(_, _, _, _) returned text { io.printed() == text.bytes }
   }
 
-  budget = read_budget(options.budget)
+  postage = read_price("--postage", options.postage) else 0
+  budget = read_price("--budget", options.budget)
   drawn = load(options.model, drawing.parse)
   box = load(options.stock, stock.parse)
-  seller = load_shop(options.shop)
+  seller = load_shop(options.shop, postage)
   has_shop = options.shop is not none
   plan = planner.plan(
     drawn.model, box, options.seed, options.effort, seller, budget,

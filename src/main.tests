@@ -472,3 +472,179 @@ test "an empty shop is still a shop" with scenarios {
   result = shop_run(post, box, "")
   expect (result.stdout + result.stderr).contains(words)
 }
+
+const post_prices = "5 1x2 red @ 0.10\n2 1x2 red @ 0.04\n20 1x1 red @ 0.06\n"
+
+// Plans a post of 1x2s, and expects all of its plan, with this shopping list.
+fn expect_post(height: Int, owned: Int, prices: Str, options: Str, list: Str) {
+  layers = List.filled_by(height, index => """
+    Layer {index + 1} of {height}: 1 of 1x2 red
+          1   2
+        ┌───────┐
+      1 │ A   A │
+        └───────┘
+    """)
+  stdout = """
+    Colors: A = red
+    {legend}
+
+    {layers.join("\n\n")}
+
+    Bricks used: {height}
+      used  in stock  brick
+         {height}         {owned}  1x2 red
+
+    {list}
+
+    Loose sections: none
+
+    """
+  result = shop_run("A = red\n" + "---\nAA\n".repeat(height), "{owned} 1x2 red\n", prices, options)
+  expect result == CommandResult { exit_code: 0, stdout }
+}
+
+test "postage is listed last, and is part of the total" with scenarios {
+  expect_post(
+    4,
+    1,
+    post_prices,
+    "--postage 3.5 {each("", "--budget 3.68")}",
+    """
+      Bricks to buy: 3, for 3.68
+        2 1x2 red @ 0.04
+        1 1x2 red @ 0.10
+        postage 3.50
+      """,
+  )
+}
+
+test "with nothing to buy there's no postage, so any budget will do" with scenarios {
+  expect_post(4, 4, post_prices, "--postage 3.50 {each("", "--budget 0")}", "Bricks to buy: none")
+}
+
+test "a postage of 0 is the same as none" with scenarios {
+  expect_post(4, 1, post_prices, each("--postage 0", "--postage 0.00", ""), """
+    Bricks to buy: 3, for 0.18
+      2 1x2 red @ 0.04
+      1 1x2 red @ 0.10
+    """)
+}
+
+test "postage is paid on a free brick" with scenarios {
+  expect_post(
+    2,
+    1,
+    "3 1x2 red @ 0.00\n",
+    "--postage 2",
+    """
+      Bricks to buy: 1, for 2.00
+        1 1x2 red @ 0.00
+        postage 2.00
+      """,
+  )
+}
+
+test "a brick that leaves less loose is worth any postage" with scenarios {
+  stdout = """
+    Colors: A = red
+    {legend}
+
+    Layer 1 of 2: 2 of 1x1 red
+          1   2   3   4
+        ┌───┐       ┌───┐
+      1 │ A │       │ A │
+        └───┘       └───┘
+
+    Layer 2 of 2: 1 of 1x4 red
+          1   2   3   4
+        ┌───────────────┐
+      1 │ A   A   A   A │
+        └───────────────┘
+
+    Bricks used: 3
+      used  in stock  brick
+         2         2  1x1 red
+         1         0  1x4 red
+
+    Bricks to buy: 1, for 1000000.15
+      1 1x4 red @ 0.15
+      postage 1000000.00
+
+    Loose sections: none
+
+    """
+  result = shop_run(
+    "A = red\n---\nA..A\n---\nAAAA\n",
+    "2 1x1 red\n2 1x2 red\n",
+    "1 1x4 red @ 0.15\n",
+    "--postage 1000000",
+  )
+  expect result == CommandResult { exit_code: 0, stdout }
+}
+
+test "postage is paid once for several kinds, and on a loose plan too" with scenarios {
+  stdout = """
+    Colors: A = blue, B = red
+    {legend}
+
+    Layer 1 of 2: 1 of 1x1 blue, 1 of 1x2 red
+          1   2   3   4
+        ┌───────┐   ┌───┐
+      1 │ B   B │   │ A!│
+        └───────┘   └───┘
+
+    Layer 2 of 2: 1 of 1x2 red
+          1   2   3   4
+        ┌───────┐
+      1 │ B   B │     ·
+        └───────┘
+
+    Bricks used: 3
+      used  in stock  brick
+         1         0  1x1 blue
+         2         1  1x2 red
+
+    Bricks to buy: 2, for 1.11
+      1 1x1 blue @ 0.05
+      1 1x2 red @ 0.07
+      postage 0.99
+
+    Loose sections: 1
+      1 brick (1 cube) from layer 1, row 1, column 4
+
+    """
+  result = shop_run(
+    "A = blue\nB = red\n---\nBB.A\n---\nBB..\n",
+    "1 1x2 red\n",
+    "4 1x2 red @ 0.07\n4 1x1 blue @ 0.05\n",
+    "--postage 0.99",
+  )
+  expect result == CommandResult { exit_code: 1, stdout }
+}
+
+test "a plan is refused if its postage takes it over the budget" with scenarios {
+  stderr = """
+    bricks: no plan was found that isn't over the budget, and the lowest total was 3.68
+    bricks: a cheaper plan may still exist: try a higher --effort or another --seed
+
+    """
+  options = "--postage 3.50 --budget {each("3.67", "3.50", "0.18", "0")}"
+  expect shop_run(post, "1 1x2 red\n", post_prices, options)
+    == CommandResult { exit_code: 3, stderr }
+}
+
+test "a bad postage exits with 2" with scenarios {
+  postage = each(" 3.505", "", "=", " -1", " +1", " .5", " 1.", " 3,50", " 1000000.01", " free")
+  result = shop_run(post, "4 1x2 red\n", post_prices, "--postage{postage}")
+  expect result.exit_code == 2 and result.stdout == ""
+  expect result.stderr.lines()[0].contains("--postage")
+}
+
+test "postage needs a shop" with scenarios {
+  options = each("--postage 3.50", "--postage 0", "--budget 9 --postage 3.50")
+  with_files("RR\n---\nRR\n---\nRR\n---\nRR\n", "4 1x2 red\n", () => {
+    result = run_command("model stock {options}")
+    expect result.exit_code == 2 and result.stdout == ""
+    expect result.stderr.contains("--postage needs --shop")
+  })
+}
