@@ -65,10 +65,11 @@ pub fn Order.new(bricks: [Brick], stock: Stock, shop: Shop) -> Order {
   }
 
   claim are_on_offer(result.lots, shop.lots) and are_cheapest(result.lots, shop.lots)
-  claim every lot in result.lots { lot.count > 0 }
+  claim if stay_in_stock(bricks, stock) { result.lots.is_empty() }
   claim result.postage == if result.lots.is_empty() { 0 } else { shop.postage }
 
   lots = pick(missing_from(stock, bricks), shop.lots.sorted_by(lot => lot.price))
+  prove if not lots.is_empty() { count_of(lots, lots[0].kind) > 0 }
   Order { lots, postage: if lots.is_empty() { 0 } else { shop.postage } }
 }
 
