@@ -62,29 +62,30 @@ Likely slips are refused, with the line's number:
 | 141 | The plan's reader went away, as with `\| head`. |
 
 ## Buying bricks
-`--shop FILE` names a price list. Each line is a stock line, then `@` and the price of one brick, from 0 to 1000000 with at most two decimals. A kind may have several lines, and the stock's slips are refused here too. `--budget PRICE` caps the total. This is post.shop:
+`--shop FILE` names a price list. Each line is a stock line, then `@` and the price of one brick, from 0 to 1000000 with at most two decimals. A kind may have several lines, and the stock's slips are refused here too. `--postage PRICE` is the seller's flat charge, which you pay once if you buy any brick, even one at 0.00. `--budget PRICE` caps the total, which includes postage. Both need `--shop`. This is post.shop:
 
     5 1x2 red @ 0.10
     2 1x2 red @ 0.04
     20 1x1 red @ 0.06
 
-For a post of four `RR` layers, and a stock of `1 1x2 red`, `tmp/bricks post.model post.stock --shop post.shop --budget 0.50` ends with:
+For a post of four `RR` layers, and a stock of `1 1x2 red`, `tmp/bricks post.model post.stock --shop post.shop --postage 3.50 --budget 4` ends with:
 
     Bricks used: 4
       used  in stock  brick
          4         1  1x2 red
 
-    Bricks to buy: 3, for 0.18
+    Bricks to buy: 3, for 3.68
       2 1x2 red @ 0.04
       1 1x2 red @ 0.10
+      postage 3.50
 
     Loose sections: none
 
-With `--budget 0.17` there's no plan, and you're told that the lowest total was 0.18.
+With `--budget 3.67` there's no plan, and you're told that the lowest total was 3.68. With nothing to buy there's no postage, and the list is just `Bricks to buy: none`.
 
-Few loose cubes and sections come first, then a low total, then few bricks bought, and then staggering. **With no budget, it pays any price to leave less loose,** even for a model that can never hold together, such as a single layer.
+Few loose cubes and sections come first, then a low total, then few bricks bought, and then staggering. **With no budget, it pays any price to leave less loose,** even for a model that can never hold together, such as a single layer, and even if the postage costs more than the bricks.
 - If your own bricks give a plan that holds together, you get that plan and buy nothing. If they give a loose one, you only buy to make it less loose.
-- If the search gives up without the shop, and the shop and the budget cover what it lacked, you get a plan. So you do with no budget, if there's a 1x1 on sale for every cube in its drawn color.
+- If the search gives up without the shop, and the shop and the budget cover what it lacked, with any postage, you get a plan. So you do with no budget, if there's a 1x1 on sale for every cube in its drawn color.
 - Of each kind, you use all of your own, and then buy from the cheapest line first. A hidden brick is only bought if you have none of its size to spare, and then in the cheapest color.
 
 ## The search
@@ -95,7 +96,7 @@ With a shop, it first searches without it. If that gives no plan, it looks for t
 With bricks of up to 2x8, a few thousand cubes take up to four seconds, or eight with a shop, and a million take 15 seconds to about a minute. Larger bricks are slower, above all when something can't be attached: a single layer of a thousand or two cubes takes about 10 seconds with bricks of up to 16x16, and 20 with a 32x32.
 
 ## What's proved, and what's tested
-The proofs start from the model, the stock, the shop and the budget as they were read, and stop at the sections and the shopping list that are handed over to be written out.
+The proofs start from the model, the stock, the shop, the postage and the budget as they were read, and stop at the sections and the shopping list that are handed over to be written out.
 
 The search itself isn't proved. **Every plan is checked at run time, before it's printed,** and one that fails is never printed. That check is proved to pass a plan exactly when:
 - Every cube is in exactly one brick, and no brick sticks out of the model.
@@ -104,7 +105,8 @@ The search itself isn't proved. **Every plan is checked at run time, before it's
 
 These are **proved** too:
 - The shopping list is exactly what the checked plan uses beyond your stock, and never has more than the shop offers at a price. No brick is bought while one of its kind is left for less.
-- The total is exactly the list's cost. It's checked against the budget on every run, and a plan that's over it is never printed.
+- The list has the postage once if the plan uses any brick beyond your stock. If it doesn't, the list is empty and costs nothing.
+- The total is exactly the cost of the list's bricks and its postage. It's checked against the budget on every run, and a plan that's over it is never printed.
 - The sections hold each brick of the checked plan once, and no other bricks. Two bricks are in one section exactly when a chain of overlaps between adjacent layers joins them.
 - The section with the most cubes comes first, and of two equal ones, the one that starts earlier.
 - Once a plan is printed, the exit code is 0 if such a chain joins every two of its bricks, and 1 if not. A run that fails to read its files, find a plan or write it out never exits with 0 or 1.
@@ -113,10 +115,10 @@ These are **proved** too:
 - It's only said to be over the budget when the plan that the search chose keeps the three rules and costs more, and the total that's given is that plan's.
 
 These are **only tested:**
-- Reading the files and the budget, the wording of messages, and which exit code each failure gets.
-- Writing the plan out: the key, the diagrams with their dots and `!` marks, and the lists of bricks used, bricks to buy and loose sections. Separate code reads all of those back and compares them with the bricks, up to row and column 1,000.
+- Reading the files, the postage and the budget, the wording of messages, and which exit code each failure gets.
+- Writing the plan out: the key, the diagrams with their dots and `!` marks, and the lists of bricks used, bricks to buy and loose sections. Separate code reads all of those back and compares them with the bricks, up to row and column 1,000. The postage's line, and a printed total that includes it, are tested on examples.
 - That the search finds a plan, staggers its joints, uses spare colors and attaches what it can, and that it says so when it gives up.
 - That each of the 136 slabs of two layers with even sides from 2 to 32 holds together in 2x4s and 2x2s, within 10 seconds, and that 24 ragged bases, each known to have such a plan, hold together too.
-- How a plan is chosen with a shop: that a plan of your own bricks is kept or made less loose, the two cases in which you always get a plan, the colors of hidden bricks, and that the total is the lowest found.
+- How a plan is chosen with a shop: that a plan of your own bricks is kept or made less loose, the two cases in which you always get a plan, the colors of hidden bricks, that what's left of a budget after postage goes on joins, and that the total is the lowest found.
 - That six models of a few thousand cubes, whose boxes lack one brick in 50, hold together within 10 seconds for at most a quarter more than those bricks cost.
 - That a seed always gives the same plan, that another may give another, and that more effort gives each stage of the search more work.

@@ -41,3 +41,10 @@ sed -n 's/4000\(.*\)gray/99999\1tan @ 0.05/p' stock >> shop
 bought=$(awk '$2 == 0 && $4 == "tan" { total += $1 } END { print total }' plan)
 total=$(printf '%d.%02d' $((bought * 5 / 100)) $((bought * 5 % 100)))
 grep -qx "Bricks to buy: $bought, for $total" plan
+
+# Postage is added once, however many bricks are bought, and a budget of just that much will do.
+cents=$((bought * 5 + 350))
+total=$(printf '%d.%02d' $((cents / 100)) $((cents % 100)))
+"$PROGRAM" model small.stock --shop shop --postage 3.50 --budget "$total" > plan
+grep -qx "Bricks to buy: $bought, for $total" plan
+[ "$(grep postage plan)" = '  postage 3.50' ]
