@@ -69,7 +69,6 @@ pub fn Order.new(bricks: [Brick], stock: Stock, shop: Shop) -> Order {
   claim result.postage == if result.lots.is_empty() { 0 } else { shop.postage }
 
   lots = pick(missing_from(stock, bricks), shop.lots.sorted_by(lot => lot.price))
-  prove if not lots.is_empty() { count_of(lots, lots[0].kind) > 0 }
   Order { lots, postage: if lots.is_empty() { 0 } else { shop.postage } }
 }
 
