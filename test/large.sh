@@ -33,18 +33,27 @@ studs=$(awk '/^Bricks used/ { listing = 1 }
 
 "$PROGRAM" model stock | cmp - plan
 
+# Expects the list to charge for just the plan's tan bricks, and this many cents of postage.
+expect_bill() {
+  bought=$(awk '$2 == 0 && $4 == "tan" { total += $1 } END { print total }' plan)
+  cents=$((bought * 5 + $1))
+  grep -qx "Bricks to buy: $bought, for $(money $cents)" plan ||
+    { echo "expected $bought bricks for $cents cents, but got: $(grep 'to buy' plan)"; exit 1; }
+}
+
+money() { printf '%d.%02d' $(($1 / 100)) $(($1 % 100)); }
+
 # Without the gray bricks, most of the core has to be bought, in the cheaper of two colors.
 grep -v gray stock > small.stock
 sed -n 's/gray/gray @ 0.07/p' stock > shop
 sed -n 's/4000\(.*\)gray/99999\1tan @ 0.05/p' stock >> shop
 "$PROGRAM" model small.stock --shop shop > plan
-bought=$(awk '$2 == 0 && $4 == "tan" { total += $1 } END { print total }' plan)
-total=$(printf '%d.%02d' $((bought * 5 / 100)) $((bought * 5 % 100)))
-grep -qx "Bricks to buy: $bought, for $total" plan
+expect_bill 0
 
 # Postage is added once, however many bricks are bought, and a budget of just that much will do.
-cents=$((bought * 5 + 350))
-total=$(printf '%d.%02d' $((cents / 100)) $((cents % 100)))
-"$PROGRAM" model small.stock --shop shop --postage 3.50 --budget "$total" > plan
-grep -qx "Bricks to buy: $bought, for $total" plan
+# A tight budget makes the search try harder, so this plan may have other bricks.
+budget=$((cents + 350))
+"$PROGRAM" model small.stock --shop shop --postage 3.50 --budget "$(money $budget)" > plan
+expect_bill 350
+[ "$cents" -le "$budget" ]
 [ "$(grep postage plan)" = '  postage 3.50' ]
