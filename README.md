@@ -96,12 +96,12 @@ With a shop, it first searches without it. If that gives no plan, it looks for t
 With bricks of up to 2x8, a few thousand cubes take up to four seconds, or eight with a shop, and a million take 15 seconds to about a minute. Larger bricks are slower, above all when something can't be attached: a single layer of a thousand or two cubes takes about 10 seconds with bricks of up to 16x16, and 20 with a 32x32.
 
 ## What's proved, and what's tested
-The proofs start from the model, the stock, the shop, the postage and the budget as they were read, and stop at the sections and the shopping list that are handed over to be written out.
+The proofs start once your files and options have been read, and stop before the plan is written out. They don't say that a plan is the best one: it may leave a section loose, or buy bricks and pay postage, where another plan wouldn't.
 
 The search itself isn't proved. **Every plan is checked at run time, before it's printed,** and one that fails is never printed. That check is proved to pass a plan exactly when:
 - Every cube is in exactly one brick, and no brick sticks out of the model.
 - Every visible cube has the color that you drew. A cube is visible if a path of empty places leads outside from one of its faces, so the walls of every sealed hollow are hidden.
-- No kind of brick is used more often than the stock and any shop hold it, whichever way it's turned.
+- No kind of brick is used more often than the stock and any shop hold it. A kind is one size in one color, whichever way it's turned.
 
 These are **proved** too:
 - The shopping list is exactly what the checked plan uses beyond your stock, and never has more than the shop offers at a price. No brick is bought while one of its kind is left for less.
@@ -111,13 +111,13 @@ These are **proved** too:
 - The section with the most cubes comes first, and of two equal ones, the one that starts earlier.
 - Once a plan is printed, the exit code is 0 if such a chain joins every two of its bricks, and 1 if not. A run that fails to read its files, find a plan or write it out never exits with 0 or 1.
 - The stock, with any shop, is only called too small when no plan at all keeps the three rules above, and the cubes and studs are then counted correctly. A stock with enough studs may have no plan either, and then the search gives up.
-- It's only said to have given up when the stock and any shop have enough studs, and its last try used more of some brick than they hold.
-- It's only said to be over the budget when the plan that the search chose keeps the three rules and costs more, and the total that's given is that plan's.
+- You're only told that the search gave up when the stock and any shop have enough studs, and its last try used more of some brick than they hold.
+- You're only refused for the budget when the plan that the search chose keeps the three rules and costs too much. The total that you're given is that plan's, and a cheaper plan may exist.
 
 These are **only tested:**
-- Reading the files, the postage and the budget, the wording of messages, and which exit code each failure gets.
+- Reading the files, the postage and the budget, and which message and exit code each failure gets.
 - Writing the plan out: the key, the diagrams with their dots and `!` marks, and the lists of bricks used, bricks to buy and loose sections. Separate code reads all of those back and compares them with the bricks, up to row and column 1,000. The postage's line, and a printed total that includes it, are tested on examples.
-- That the search finds a plan, staggers its joints, uses spare colors and attaches what it can, and that it says so when it gives up.
+- That the search finds a plan, staggers its joints, uses spare colors and attaches what it can, and that when it gives up, it lists the bricks that it lacked.
 - That each of the 136 slabs of two layers with even sides from 2 to 32 holds together in 2x4s and 2x2s, within 10 seconds, and that 24 ragged bases, each known to have such a plan, hold together too.
 - How a plan is chosen with a shop: that a plan of your own bricks is kept or made less loose, the two cases in which you always get a plan, the colors of hidden bricks, that what's left of a budget after postage goes on joins, and that the total is the lowest found.
 - That six models of a few thousand cubes, whose boxes lack one brick in 50, hold together within 10 seconds for at most a quarter more than those bricks cost.
