@@ -648,3 +648,50 @@ test "postage needs a shop" with scenarios {
     expect result.stderr.contains("--postage needs --shop")
   })
 }
+
+const stray_at = "a color's name can't hold an @, so remove it and any price that came with it"
+const stray_comma = "a color's name can't end in a comma, so remove that comma"
+
+test "a price or a comma after a stock's color is refused, and nothing is bought" with scenarios {
+  (box, message) = each(
+    ("1 1x2 red\n  2 1x2 red @ 0.04\n  1 1x2 red @ 0.10\n", "stock:2: {stray_at}"),
+    ("4 1x2 red, # my box\n", "stock:1: {stray_comma}"),
+  )
+  expect shop_run(post, box, post_prices, "--postage 3.50")
+    == CommandResult { exit_code: 2, stderr: "bricks: {message}\n" }
+}
+
+test "a shop's price, a comma inside a name and any comment are good" with scenarios {
+  stdout = """
+    Colors: R = red, dark
+    {legend}
+
+    Layer 1 of 2: 1 of 1x2 red, dark
+          1   2
+        ┌───────┐
+      1 │ R   R │
+        └───────┘
+
+    Layer 2 of 2: 1 of 1x2 red, dark
+          1   2
+        ┌───────┐
+      1 │ R   R │
+        └───────┘
+
+    Bricks used: 2
+      used  in stock  brick
+         2         1  1x2 red, dark
+
+    Bricks to buy: 1, for 0.10
+      1 1x2 red, dark @ 0.10
+
+    Loose sections: none
+
+    """
+  result = shop_run(
+    "R = red, dark # @ home,\n---\nRR\n---\nRR\n",
+    "1 1x2 red, dark # @ 0.04,\n",
+    "5 1x2 red, dark@0.10 # was @ 0.12,\n",
+  )
+  expect result == CommandResult { exit_code: 0, stdout }
+}
