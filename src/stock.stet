@@ -23,6 +23,8 @@ pub fn Stock.count(self, kind: Kind) -> Count { @counts.get(kind) else 0 }
 
 // Reads lines such as "12 2x4 light gray". Lines for the same kind add up.
 pub fn parse(file: Str) -> Stock {
+  claim if succeeds { every kind, _ in result.counts { syntax.is_bare(kind.color) } }
+
   var counts = Map<Kind, Count>()
   for line in syntax.lines(file) {
     (kind, count) = parse_line(line) else continue

@@ -40,6 +40,10 @@ pub fn Line.refuse_hash_in_name(self) {
   }
 }
 
+// Whether a name is free of what's left over from a price or a list. With that, it would be another
+// color than the one that was meant.
+pub spec fn is_bare(name: Color) -> Bool { not name.has('@') and not name.ends_with(",") }
+
 // Every file spells a color this way, so that "Light  Gray" in one is "light gray" in another.
 pub fn Line.color(self, typed: Str) -> Color {
   if typed.char_list().any(c => c.is_unsafe_to_print() and not c.is_space()) {

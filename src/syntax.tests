@@ -1,6 +1,7 @@
 import random
 import ./drawing
 import ./samples { model_of }
+import ./shop
 import ./stock
 
 // No two of these are the same color.
@@ -125,5 +126,27 @@ test "a row with a dash in any of its places is refused, unless it's all dashes"
     for row in rows.filter(typed => 0 < typed.count("-") < typed.size) {
       expect drawing.parse("R = red\n---\nR\n{row}\nR") fails Mistake { line_number: some(4), .. }
     }
+  }
+}
+
+test "each file refuses a name just when it holds an @ or ends in a comma" (seed: Int) {
+  var rng = random.new(seed), name = ""
+  for _ in 0..1 + rng.below(4) {
+    name.add(["red", "é", ",", "@", " ,", ", dark", " 0.04"][rng.below(7)])
+  }
+
+  typed = retyped(name, edit rng)
+  comment = each("", "# @ 0.04,")
+  model = "---\nC ={typed}{comment}\nC"
+  box = "\n1 1x1 {typed}{comment}"
+  prices = "\n1 1x1 {typed}@ 0.10{comment}"
+  if name.contains("@") or name.ends_with(",") {
+    expect drawing.parse(model) fails Mistake { line_number: some(2), .. }
+    expect stock.parse(box) fails Mistake { line_number: some(2), .. }
+    expect shop.parse(prices) fails Mistake { line_number: some(2), .. }
+  } else {
+    expect drawing.parse(model).palette.values()[0] == name.trim()
+    expect stock.parse(box).counts.keys()[0].color == name.trim()
+    expect shop.parse(prices).lots[0].kind.color == name.trim()
   }
 }
