@@ -11,11 +11,12 @@
 4. Bricks are in one section exactly when a chain of overlaps between adjacent layers joins them, and I'm told of every loose section.
 5. The diagrams and the list of bricks show the plan that was checked.
 6. I'm only told that my stock is too small, alone or with the shop, when it really is. A search that gives up says so.
-7. A file with one of the three slips that README.md lists is refused with its line's number, and no other file is taken for one.
+7. A file with one of the four slips that README.md lists is refused with its line's number, and no other file is taken for one.
 8. The shopping list is exactly what the plan uses beyond my stock, and never more than the shop offers at that price.
 9. The total that's printed is exactly what I'll pay the seller, for the list's bricks and any postage, and is never over my budget.
 10. Bought bricks keep every rule of fill, color and attachment.
 11. I'm charged postage exactly once if I buy a brick, even one at 0.00, and never if I buy none.
+12. A color that holds an @ or ends in a comma is always refused.
 
 ## Other rules
 - The underside is visible. The walls of a hollow that's sealed on every side are hidden.
@@ -23,7 +24,7 @@
 - All sections but the one with the most cubes are loose.
 - Every brick is one layer tall, and may be turned, so 2x4 and 4x2 are one kind. Stock lines for one kind add up.
 - Color names ignore case, extra spaces of any kind, invisible characters and how an accent was typed. They're printed in that one spelling, so Weiß is weiss. Turkish's I and İ don't match its ı and i.
-- A size is looked for in that spelling of a stock's color, so an invisible character doesn't hide one. A model's color isn't checked for sizes.
+- A size or a last comma is looked for in that spelling of a color, so an invisible character doesn't hide one. A model's color isn't checked for sizes.
 - A model's letters are A to Z and a to z, and their case matters.
 - A line ends in LF or CR LF. Any other line break inside one, such as a bare CR, is refused.
 - A short row ends in empty places, and a layer may be empty. A space in a row, a blank line between two rows and a model with no cubes are refused.
@@ -34,7 +35,7 @@
 - Large bricks get no shorter search than small ones, though it takes longer.
 - When the search gives up, it lists the bricks that its last try lacked. Fewer might do. With a shop, they're what neither file had, for whichever try lacked the fewest.
 - The same files, seed, effort, budget and postage always give the same plan.
-- A shop's lines for one kind at one price add up, as a stock's do. A color's name may hold an @, since the price follows the last one.
+- A shop's lines for one kind at one price add up, as a stock's do.
 - A budget and a postage are written like a price, so each is at most 1000000. A total may be higher.
 - Of each kind, I use all of my own, and then buy from its cheapest line first. A brick at 0.00 is still bought, and is on the list.
 - If my own bricks give a plan that holds together, a shop doesn't change it. If they give a loose one, I only buy to leave fewer cubes loose, or as many in fewer sections. With no budget, that's worth any price and any postage.

@@ -25,6 +25,7 @@ Likely slips are refused, with the line's number:
 - A color's name can't hold a `#`. So on a line that names a color, the first `#` needs a space or the line's end after it, and `gray #1` is refused. But `gray # 1` is still gray with a comment, and so the same color as `gray # 2`.
 - A layer's label needs a space before it, so `---RR` and `---top` are refused.
 - Each kind of brick needs its own line, so no word of a stock's color can be a size, as in `2 1x4 red, 3 1x2 blue`. Names such as `gray 2` and `red, dark` are good.
+- In any file, a color's name can't hold an `@` or end in a comma. So `4 1x2 red,` is refused, and when you paste `2 1x2 red @ 0.04` from a shopping list into your stock, you're told to remove the price. A comment may hold anything.
 
 `tmp/bricks wall.model wall.stock` prints:
 

@@ -5,8 +5,13 @@ import ./syntax { Line, Mistake }
 pub data Drawing { model: Model, palette: Map<Char, Color> }
 
 pub fn parse(file: Str) -> Drawing {
-  claim if succeeds { every _, color in result.palette { syntax.is_bare(color) } }
-  claim if succeeds { every _, color in result.model.cubes { syntax.is_bare(color) } }
+  claim if succeeds {
+    every _, color in result.palette { syntax.is_bare(color) }
+  }
+
+  claim if succeeds {
+    every _, color in result.model.cubes { syntax.is_bare(color) }
+  }
 
   var palette = Map<Char, Color>(), layers = List<List<Line>>()
   for line in syntax.lines(file) {

@@ -164,7 +164,7 @@ test "a row that begins with dashes is refused" with scenarios {
 test "two kinds of brick on one line are refused" with scenarios {
   expect_refusal(
     "R = red\n---\nRRRR\n",
-    "2 1x4 red, 3 1x2 blue\n",
+    each("2 1x4 red, 3 1x2 blue\n", "2 1x4 red @ 0.10, 3 1x2 blue,\n"),
     "stock:1: 1x2 is a second size, and each kind of brick needs its own line",
   )
 }

@@ -44,7 +44,9 @@ pub spec fn is_sum(both: Stock, stock: Stock, shop: Shop) -> Bool {
 
 // Reads lines such as "40 2x4 red @ 0.12". Lines for the same kind and price add up.
 pub fn parse(file: Str) -> Shop {
-  claim if succeeds { every lot in result.lots { syntax.is_bare(lot.kind.color) } }
+  claim if succeeds {
+    every lot in result.lots { syntax.is_bare(lot.kind.color) }
+  }
 
   var counts = Map<(Kind, Price), Count>()
   for line in syntax.lines(file) {

@@ -9,8 +9,8 @@ test "lines for one kind and price add up, however they're spelled" {
   expect listed(file) == ["5 1x2 red for 0.10", "2 1x2 red for 0.04"]
 }
 
-test "the price follows the last @" {
-  expect listed("3 1x1 red @ 2 @ 5") == ["3 1x1 red @ 2 for 5.00"]
+test "a line with two prices is refused" {
+  expect parse("3 1x1 red @ 2 @ 5") fails Mistake { line_number: some(1), .. }
 }
 
 test "a price is read back exactly" (price: Price) { expect parse_price("{price}") == price }

@@ -23,7 +23,9 @@ pub fn Stock.count(self, kind: Kind) -> Count { @counts.get(kind) else 0 }
 
 // Reads lines such as "12 2x4 light gray". Lines for the same kind add up.
 pub fn parse(file: Str) -> Stock {
-  claim if succeeds { every kind, _ in result.counts { syntax.is_bare(kind.color) } }
+  claim if succeeds {
+    every kind, _ in result.counts { syntax.is_bare(kind.color) }
+  }
 
   var counts = Map<Kind, Count>()
   for line in syntax.lines(file) {
@@ -45,12 +47,13 @@ pub fn parse_line(line: Line) -> (Kind, Count)? {
 
   count = whole_number(words[0]) else fail line.mistake("expected a count first, such as 12")
   shape = parse_shape(words[1]) else fail line.mistake("expected a size second, such as 2x4")
-  color = line.color(words[2..].join(" "))
-  if unicode.words(color).first_where(word => parse_shape(word) is not none) is some(size) {
+  typed = words[2..].join(" ")
+  name = syntax.spelling(typed)
+  if unicode.words(name).first_where(word => parse_shape(word) is not none) is some(size) {
     fail line.mistake("{size} is a second size, and each kind of brick needs its own line")
   }
 
-  (Kind { color, shape }, count)
+  (Kind { color: line.color(typed), shape }, count)
 }
 
 pub fn add_count(edit total: Count, count: Count, line: Line) {

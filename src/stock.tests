@@ -47,12 +47,17 @@ test "two entries on one line are refused, whatever parts them" (count: u16, a: 
   expect parse("{first} # {parting}{second}") == parse(first)
 }
 
-test "a word can be in a color's name just when it can't be a size" {
+test "a word can be in a color's name just when it can't be a size, unless a comma ends the name" {
   var words: List<Text> = [""]
   for _ in 0..5 {
     words = words.flat_map(word => ["0", "2", "x", ","].map(mark => "{word}{mark}"))
     for word in words {
       for name in [word, "red {word}", "{word} red", "red, {word} dark"] {
+        if name.ends_with(",") {
+          expect parse("1 1x1 {name}") fails Mistake { line_number: some(1), .. }
+          continue
+        }
+
         expect parse("1 {word} red") fails Mistake { .. }
           or parse("1 1x1 {name}") fails Mistake { line_number: some(1), .. }
         expect parse("1 {word} red") succeeds or listed("1 1x1 {name}") == ["1 1x1 {name}"]

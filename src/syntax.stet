@@ -45,13 +45,27 @@ pub fn Line.refuse_hash_in_name(self) {
 pub spec fn is_bare(name: Color) -> Bool { not name.has('@') and not name.ends_with(",") }
 
 // Every file spells a color this way, so that "Light  Gray" in one is "light gray" in another.
+pub fn spelling(typed: Str) -> Text {
+  visible = unicode.split_where(typed, unicode.is_default_ignorable).join("")
+  unicode.name_key(unicode.words(visible).join(" "))
+}
+
 pub fn Line.color(self, typed: Str) -> Color {
+  claim if succeeds { result == spelling(typed) and is_bare(result) }
+
   if typed.char_list().any(c => c.is_unsafe_to_print() and not c.is_space()) {
     fail @mistake("the color's name has a control character")
   }
 
-  visible = unicode.split_where(typed, unicode.is_default_ignorable).join("")
-  name = unicode.name_key(unicode.words(visible).join(" "))
+  name = spelling(typed)
   if name.is_empty() { fail @mistake("the color's name is missing") }
+  if name.has('@') {
+    fail @mistake("a color's name can't hold an @, so remove it and any price that came with it")
+  }
+
+  if name.ends_with(",") {
+    fail @mistake("a color's name can't end in a comma, so remove that comma")
+  }
+
   name
 }
