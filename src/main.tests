@@ -695,3 +695,24 @@ test "a shop's price, a comma inside a name and any comment are good" with scena
   )
   expect result == CommandResult { exit_code: 0, stdout }
 }
+
+test "a second shop is refused, and doesn't replace the first" with scenarios {
+  with_files("RR", "", () => {
+    write_file("a.shop", "1 1x2 red @ 0.04\n")
+    write_file("b.shop", "1 1x2 red @ 0.50\n")
+    result = run_command("model stock --shop a.shop --shop b.shop")
+    expect result.exit_code == 2 and result.stdout == ""
+    expect result.stderr.contains("--shop was given twice")
+  })
+}
+
+test "any option that's given twice is refused by name, even with the same value" with scenarios {
+  options = ["--seed 1", "--effort 1", "--shop shop", "--budget 9", "--postage 1"]
+  again = options[each(0..options.size)]
+  with_files("RR", "1 1x2 red", () => {
+    write_file("shop", "")
+    result = run_command("{again.replace(" ", each(" ", "="))} model stock {options.join(" ")}")
+    expect result.exit_code == 2 and result.stdout == ""
+    expect result.stderr.contains("{again.cut(' ').0} was given twice")
+  })
+}
