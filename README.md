@@ -57,7 +57,7 @@ Likely slips are refused, with the line's number:
 |-|-|
 | 0 | The plan holds together. |
 | 1 | There's a plan, but part of it is loose. |
-| 2 | An argument or a file is wrong. |
+| 2 | An argument or a file is wrong, or an option that takes a value is given twice. |
 | 3 | There's no plan: the stock and any shop have too few studs, the search gave up, or it only found plans over the budget. The message says which. |
 | 4 | The plan couldn't be written. |
 | 141 | The plan's reader went away, as with `\| head`. |

@@ -180,7 +180,7 @@ fn main() -> u8 {
 
   claim if run failed _ { 2 <= result <= 4 }
 
-  options = cli.read<Options>("bricks") catch e { return cli.report(e) }
+  options = cli.read<Options>("bricks", reject_repeats: true) catch e { return cli.report(e) }
   outcome = run(options) catch failure {
     for message in failure.messages { io.print_error("bricks: {message}") }
     failure.outcome
