@@ -23,5 +23,9 @@ for lane in 2 4 6 8; do
 done
 wait
 
+# No plan can use these, so they mustn't get in the way.
+printf '5 %s blue\n' 1x1 1x2 1x3 1x4 1x6 1x8 2x2 2x3 2x4 2x6 2x8 4x4 4x6 4x8 6x6 6x8 8x8 >> stock
+try_slab 32 32
+
 cat failures
 [ ! -s failures ] && [ "$(ls ./*.model | wc -l)" -eq 136 ]
