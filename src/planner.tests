@@ -165,3 +165,31 @@ test "adding postage to both the shop and the budget changes no brick" {
   posted = plan(model, box, shop: Shop { ..prices, postage: 3.50 }, budget: budget + 3.50)
   expect posted.bricks == plain.bricks and posted.order.total() == budget + 3.50
 }
+
+// Two layers, so that no cube is hidden.
+fn random_slab(edit rng: random.Rng) -> Model {
+  (rows, columns) = (rng.between(2, 7), rng.between(2, 7))
+  model_of(red_block(1, rows, columns) + red_block(1, rows, columns).replace("R", "B"))
+}
+
+// Green has a letter in the model, but no cube.
+test "with no cube hidden, lines in colors that no cube has change nothing" {
+  set_time_limit(120s)
+  seed = each(0..12)
+  var rng = random.new(seed)
+  model = random_slab(edit rng)
+  plenty = ["1x1", "1x2", "1x3", "2x2", "2x3"].flat_map(size => ["99 {size} red", "99 {size} blue"])
+
+  // Most boxes are enough, since shopping is slow.
+  must_buy = seed < 2
+  var box: List<Text> = if must_buy { ["1 1x2 red"] } else { copy plenty }
+  var prices: List<Text> = if must_buy { plenty.map(line => "{line} @ 0.10") } else { [] }
+  without = plan(model, stock.parse(box.join("\n")), shop: shop.parse(prices.join("\n")))
+  for color in ["green", "pink", "green", "pink"] {
+    line = "{rng.below(9)} {rng.between(1, 4)}x{rng.between(1, 4)} {color}"
+    box.insert(rng.below(box.size + 1), line)
+    prices.insert(rng.below(prices.size + 1), "{line} @ 0.{rng.below(99)}")
+  }
+
+  expect plan(model, stock.parse(box.join("\n")), shop: shop.parse(prices.join("\n"))) == without
+}
