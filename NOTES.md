@@ -32,6 +32,7 @@
 - Of two largest sections, the one that starts in the lowest layer, row and column is the main one. Loose sections are listed largest first, with ties broken the same way, and each is named by that starting cube.
 - A hidden brick takes the color that I have the most to spare of. If I have none of its size left, it's the cheapest of that size that the shop has left. In the diagrams, a color that has no letter in the model gets a number.
 - Every slab of two layers with even sides from 2 to 32 holds together in plenty of 2x4s and 2x2s, with the default seed and effort, in under 10 seconds.
+- When no cube is hidden, a line of the stock or the shop in a color that no cube has changes nothing in the plan.
 - Large bricks get no shorter search than small ones, though it takes longer.
 - When the search gives up, it lists the bricks that its last try lacked. Fewer might do. With a shop, they're what neither file had, for whichever try lacked the fewest.
 - The same files, seed, effort, budget and postage always give the same plan.

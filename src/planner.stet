@@ -98,18 +98,22 @@ fn search(
   budget: Price?,
 ) -> List<Brick> {
   grid = Grid(model)
-  if shop.lots.is_empty() {
-    return paint.bricks_of(lay_out(grid, stock, seed, effort).layout, grid, stock)
+
+  // Even bricks that can't be laid would take moves from the search, and sway its going rate.
+  box = Stock { counts: stock.counts.filter((kind, _) => grid.can_use(kind.color)) }
+  seller = Shop { ..shop, lots: shop.lots.filter(lot => grid.can_use(lot.kind.color)) }
+  if seller.lots.is_empty() {
+    return paint.bricks_of(lay_out(grid, box, seed, effort).layout, grid, box)
   }
 
   // This is just what a run without the shop would try.
-  has_enough_studs = shortage.find(model, stock).is_empty()
-  own = if has_enough_studs { some(lay_out(grid, stock, seed, effort).layout) } else { none }
+  has_enough_studs = shortage.find(model, box).is_empty()
+  own = if has_enough_studs { some(lay_out(grid, box, seed, effort).layout) } else { none }
 
   // That try takes much of the time, and then it gives the rest a head start.
   work = work_for(grid, effort) / (if has_enough_studs { 2 } else { 1 })
   polish_work = polish_for(grid, effort)
-  shopping.Job { grid, stock, shop, budget, seed, work, polish_work }.best_bricks(own)
+  shopping.Job { grid, stock: box, shop: seller, budget, seed, work, polish_work }.best_bricks(own)
 }
 
 fn work_for(grid: Grid, effort: Effort) -> Int {

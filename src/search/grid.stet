@@ -15,7 +15,7 @@ pub data Cube {
 
 // The cubes are in order of layer, row and column, so an unbroken row has consecutive numbers.
 // The colors are those that can be seen.
-pub type Grid { pub readonly cubes: List<Cube>, pub readonly colors: List<Color> }
+pub type Grid { pub readonly cubes: List<Cube>, pub readonly colors: List<Color>, has_hidden: Bool }
 
 pub fn Grid.new(model: Model) -> Grid {
   spots = Set.of(model.cubes.keys().sorted())
@@ -39,8 +39,12 @@ pub fn Grid.new(model: Model) -> Grid {
     })
   }
 
-  Grid { cubes, colors: colors.into_list() }
+  has_hidden = cubes.any(cube => cube.color is none)
+  Grid { cubes, colors: colors.into_list(), has_hidden }
 }
+
+// Whether any cube may be in a brick of this color.
+pub fn Grid.can_use(self, color: Color) -> Bool { @has_hidden or @colors.has(color) }
 
 // Whether the colors of two cubes let them be in one brick.
 pub fn Grid.can_share(self, a: Int, b: Int) -> Bool {
