@@ -1,0 +1,43 @@
+#!/bin/sh
+# Plans red blocks whose boxes fill them but can't join them, with a shop that has plenty.
+set -eu
+
+# Takes the layers, rows and columns.
+draw_block() {
+  awk -v layers="$1" -v rows="$2" -v columns="$3" 'BEGIN {
+    while (length(row) < columns) row = row "R"
+    print "R = red"
+    for (y = 0; y < layers * rows; y++) print (y % rows ? "" : "---\n") row
+  }' > model
+}
+
+sell() {
+  for size in "$@"; do
+    printf '999999 %s red @ 0.%02d\n' "$size" $((3 + 2 * ${size%x*} * ${size#*x}))
+  done > shop
+}
+
+: > failures
+
+# Takes the block's three sides, the most to pay in cents, and the counts and sizes in stock.
+expect_joined() {
+  draw_block "$1" "$2" "$3"
+  name="$1x$2x$3 from $5" most=$4
+  shift 4
+  printf '%s red\n' "$@" > stock
+  "$PROGRAM" model stock --shop shop > plan || echo "$name exits with $?" >> failures
+  paid=$(awk '/^Bricks to buy/ { sub(/\./, "", $6); print $6 + 0 }' plan)
+  [ "$paid" -le "$most" ] || echo "$name costs $paid cents" >> failures
+}
+
+sell 1x1 1x2 1x3 1x4 1x6 1x8 2x2 2x3 2x4 2x6 2x8
+expect_joined 2 48 48 9500 '4608 1x1'
+expect_joined 2 48 48 6500 '4000 1x1' '300 1x2' '50 2x2' '50 2x4'
+expect_joined 30 30 30 6000 '27000 1x1'
+
+# These may cost what all their studs would at the shop's best rate, which is 0.35 for 16.
+expect_joined 2 36 36 5670 '2592 1x1'
+expect_joined 2 64 64 17920 '8192 1x1'
+
+cat failures
+[ ! -s failures ]
