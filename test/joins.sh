@@ -39,5 +39,24 @@ expect_joined 30 30 30 6000 '27000 1x1'
 expect_joined 2 36 36 5670 '2592 1x1'
 expect_joined 2 64 64 17920 '8192 1x1'
 
+# Takes the stock's one line, and prints how many cubes are loose.
+loose_from() {
+  echo "$1" > stock
+  "$PROGRAM" model stock --shop shop > plan || [ $? -eq 1 ] || echo "$1 gives no plan" >> failures
+  awk -F '[(]' '/ from layer / { gsub(/,/, ""); loose += $2 } END { print loose + 0 }' plan
+}
+
+# With only these sizes a large base is hard to join, so much depends on where the search starts.
+sell 2x2 2x4
+for side in 40 48; do
+  draw_block 2 $side $side
+  from_nothing=$(loose_from '')
+  for box in '9999 1x1 red' '9999 2x2 red' '0 2x4 red'; do
+    loose=$(loose_from "$box")
+    [ "$loose" -le "$from_nothing" ] ||
+      echo "${side}x$side has $loose loose from $box, and $from_nothing from nothing" >> failures
+  done
+done
+
 cat failures
 [ ! -s failures ]

@@ -3,17 +3,8 @@ import ../shop
 import ../stock
 import ../validity
 
-// The loose cubes, the total and the number of bricks bought.
-fn outcome(
-  layers: Str,
-  box: Str,
-  prices: Str,
-  budget: Price? = none,
-  work: Int = 20_000,
-  postage: Price = 0,
-) -> Text {
+fn best_rank(layers: Str, box: Str, seller: Shop, budget: Price?, work: Int) -> Rank {
   (model, held) = (model_of(layers), stock.parse(box))
-  seller = Shop { ..shop.parse(prices), postage }
   grid = Grid(model)
   bricks = Job {
     grid,
@@ -26,7 +17,19 @@ fn outcome(
   }.best_bricks(none)
 
   expect validity.are_valid(bricks, model, seller.added_to(held))
-  found = rank(bricks, held, seller, budget)
+  rank(bricks, held, seller, budget)
+}
+
+// The loose cubes, the total and the number of bricks bought.
+fn outcome(
+  layers: Str,
+  box: Str,
+  prices: Str,
+  budget: Price? = none,
+  work: Int = 20_000,
+  postage: Price = 0,
+) -> Text {
+  found = best_rank(layers, box, Shop { ..shop.parse(prices), postage }, budget, work)
   "{found.loose_cubes} loose, {found.bricks_bought} for {found.total}"
 }
 
@@ -96,4 +99,34 @@ test "with a 1x1 on sale for every cube, there's a plan however little work is d
   layers = "RRRR RRRR RRRR/RRRR RGGR RRRR/BBBB BBBB BBBB"
   prices = "22 1x1 red @ 9\n2 1x1 green @ 0.01\n12 1x1 blue @ 9\n1 1x4 tan @ 0.01\n1 2x2 tan @ 0.01"
   _ = outcome(layers, each("", "1 3x4 red", "9 2x3 pink\n1 1x2 blue"), prices, work: 0)
+}
+
+// So little work leaves a small model as unfinished as the usual work does a large one.
+test "with no budget, no box leaves more cubes loose than an empty one" (seed: Int) {
+  set_time_limit(120s)
+  var rng = random.new(seed), layers = "R", box = ""
+  var prices = "999 1x1 red @ 0.05\n999 1x1 blue @ 0.05\n"
+  (height, rows, columns) = (rng.between(1, 4), rng.between(1, 6), rng.between(2, 6))
+  marks = ["R", "RRRRR.", "RRRRRRB."][rng.below(3)]
+  for _ in 0..height {
+    for _ in 0..rows {
+      for _ in 0..columns { layers.push(marks[rng.below(marks.size)]) }
+      layers.add(" ")
+    }
+
+    layers.add("/")
+  }
+
+  for size in ["1x1", "1x2", "1x3", "2x2", "2x4"] {
+    for color in ["red", "blue"] {
+      if rng.chance(0.5) { box.add("{rng.below(60)} {size} {color}\n") }
+      if rng.chance(0.7) {
+        prices.add("{rng.below(60)} {size} {color} @ 0.{rng.below(99)}\n")
+      }
+    }
+  }
+
+  (seller, work) = (shop.parse(prices), rng.between(100, 400))
+  expect best_rank(layers, box, seller, none, work).loose_cubes
+    <= best_rank(layers, "", seller, none, work).loose_cubes
 }
