@@ -17,6 +17,7 @@
 10. Bought bricks keep every rule of fill, color and attachment.
 11. I'm charged postage exactly once if I buy a brick, even one at 0.00, and never if I buy none.
 12. A color that holds an @ or ends in a comma is always refused.
+13. With a shop and no budget, my own bricks never leave me more cubes loose than an empty stock would.
 
 ## Other rules
 - The underside is visible. The walls of a hollow that's sealed on every side are hidden.

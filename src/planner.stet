@@ -109,11 +109,9 @@ fn search(
   // This is just what a run without the shop would try.
   has_enough_studs = shortage.find(model, box).is_empty()
   own = if has_enough_studs { some(lay_out(grid, box, seed, effort).layout) } else { none }
-
-  // That try takes much of the time, and then it gives the rest a head start.
-  work = work_for(grid, effort) / (if has_enough_studs { 2 } else { 1 })
-  polish_work = polish_for(grid, effort)
-  shopping.Job { grid, stock: box, shop: seller, budget, seed, work, polish_work }.best_bricks(own)
+  (work, polish_work) = (work_for(grid, effort), polish_for(grid, effort))
+  job = shopping.Job { model, grid, stock: box, shop: seller, budget, seed, work, polish_work }
+  job.best_bricks(own)
 }
 
 fn work_for(grid: Grid, effort: Effort) -> Int {

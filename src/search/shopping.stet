@@ -1,8 +1,10 @@
 // The search with a shop. It first pays as little as it can, and then buys what joins the sections.
 import random
 import ../brick { Brick }
+import ../model { Model }
 import ../ranking { Rank, rank }
 import ../shop { Amount, Price, Shop }
+import ../shortage
 import ../stock { Shape, Stock }
 import ./attach { attach_sections }
 import ./balance { balance }
@@ -21,6 +23,7 @@ import ./supply { Need, Supply }
 import ./survey { seams_between, survey }
 
 pub data Job {
+  model: read Model,
   grid: read Grid,
   stock: read Stock,
   shop: read Shop,
@@ -30,28 +33,60 @@ pub data Job {
   polish_work: Int,
 }
 
-type Candidate { bricks: List<Brick>, rank: Rank }
+// It's settled if it lacks no brick and has no seam, since then no plan can be less loose.
+type Candidate { pieces: List<Piece>, bricks: List<Brick>, rank: Rank, is_settled: Bool }
+
+const no_stock = Stock { counts: Map() }
 
 // Takes the last try without the shop, if there was one, and only replaces it with a better one.
 pub fn Job.best_bricks(self, own: Layout?) -> List<Brick> {
-  var candidates = List<Candidate>()
-  if own is some(layout) {
-    first = @judge(layout)
-    if layout.supply.overdraft == 0 and not @has_seams(layout) { return first.bricks }
-    candidates.push(first)
-  }
+  var candidates = @tries(own)
 
-  var search = @start(own)
-  if own?.supply.overdraft != 0 {
-    @pay_little(edit search)
-    @finish(edit search, edit candidates)
-  }
-
-  if search.layout.supply.overdraft == 0 and @has_seams(search.layout) {
-    @buy_joins(edit search, edit candidates)
+  // The stock can lead the search astray, so this is just what a run without it would try.
+  if @budget is none and not best_of(candidates).is_settled and @can_do_without_stock() {
+    bought = Job { ..self, stock: no_stock }.tries(none)
+    @adopt(best_of(bought).pieces, edit candidates)
   }
 
   best_of(candidates).bricks
+}
+
+fn Job.can_do_without_stock(self) -> Bool {
+  not @stock.counts.is_empty() and shortage.find(@model, @shop.added_to(no_stock)).is_empty()
+}
+
+// Takes a plan that was made without the stock, and lets the stock save what it can.
+fn Job.adopt(self, pieces: [Piece], edit candidates: List<Candidate>) {
+  var search = @start(pieces)
+  untouched = @judge(search.layout)
+  if search.layout.supply.overdraft == 0 {
+    economize(edit search, @grid, @work / 6, :keep_attached)
+    @finish(edit search, edit candidates)
+  }
+
+  candidates.push(untouched)
+}
+
+fn Job.tries(self, own: Layout?) -> List<Candidate> {
+  var candidates = List<Candidate>()
+  if own is some(layout) {
+    candidates.push(@judge(layout))
+    if layout.supply.overdraft == 0 and candidates[0].is_settled { return candidates }
+  }
+
+  // The try without the shop takes much of the time, and then it gives the rest a head start.
+  rest = Job { ..self, work: if own is none { @work } else { @work / 2 } }
+  var search = @start(own?.laid_pieces() else [])
+  if own?.supply.overdraft != 0 {
+    rest.pay_little(edit search)
+    rest.finish(edit search, edit candidates)
+  }
+
+  if search.layout.supply.overdraft == 0 and @has_seams(search.layout) {
+    rest.buy_joins(edit search, edit candidates)
+  }
+
+  candidates
 }
 
 // The earliest wins a tie.
@@ -61,7 +96,9 @@ fn best_of(candidates: [Candidate]) -> read Candidate {
 
 fn Job.judge(self, layout: Layout) -> Candidate {
   bricks = paint.bricks_of(layout, @grid, @stock, @shop)
-  Candidate { rank: rank(bricks, @stock, @shop, @budget), bricks }
+  found = rank(bricks, @stock, @shop, @budget)
+  is_settled = found.bricks_lacking == 0 and not @has_seams(layout)
+  Candidate { pieces: layout.laid_pieces(), bricks, rank: found, is_settled }
 }
 
 fn Job.has_seams(self, layout: Layout) -> Bool {
@@ -79,9 +116,9 @@ fn Job.allowance_for(self, total: Amount) -> Spending {
   Spending { cents: (total - @shop.postage).units, bricks_bought: @grid.cubes.size }
 }
 
-fn Job.start(self, own: Layout?) -> Search {
+fn Job.start(self, pieces: [Piece]) -> Search {
   var layout = Layout(@grid, Supply(@stock, @grid, @shop)), rng = random.new(@seed)
-  for piece in own?.laid_pieces() else [] {
+  for piece in pieces {
     shape = layout.supply.shapes.find(Shape(piece.rows, piece.columns))
       else panic("a shop only adds shapes")
     layout.lay(@grid, Piece { ..piece, need: Need { ..piece.need, shape } })

@@ -7,6 +7,7 @@ fn best_rank(layers: Str, box: Str, seller: Shop, budget: Price?, work: Int) -> 
   (model, held) = (model_of(layers), stock.parse(box))
   grid = Grid(model)
   bricks = Job {
+    model,
     grid,
     stock: held,
     shop: seller,
