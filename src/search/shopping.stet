@@ -15,6 +15,7 @@ import ./crumble { crumble_overdrawn }
 import ./economize { cover_cheaply, economize }
 import ./grid { Grid }
 import ./layout { Layout, Piece }
+import ./looseness { total_looseness }
 import ./paint
 import ./polish { polish }
 import ./retile { retile_overdrawn }
@@ -190,14 +191,21 @@ fn Job.buy_joins(self, edit search: Search, edit candidates: List<Candidate>) {
   }
 }
 
-// What the first pass saves, the second can spend on more joins.
+// What one pass saves, the next can spend on more joins. A box of 1x1s needs more joins than a pass
+// has work for, so they go on for as long as each takes away a tenth of the looseness.
 fn Job.join_within(self, edit search: Search, allowance: Spending?) {
-  for work in [@work, @work / 2] {
-    search.layout.supply.allowance = allowance
-    search.layout.supply.set_thrift(low_thrift)
-    attach_sections(edit search, @grid, work / 8)
-    chase_ends(edit search, @grid, work / 2)
-    economize(edit search, @grid, work / 16, :keep_attached)
-    if not @has_seams(search.layout) { return }
+  @join_and_trim(edit search, allowance, @work)
+  while @has_seams(search.layout) {
+    before = total_looseness(search.layout, @grid)
+    @join_and_trim(edit search, allowance, @work / 2)
+    if 10 * (before - total_looseness(search.layout, @grid)) < before { return }
   }
+}
+
+fn Job.join_and_trim(self, edit search: Search, allowance: Spending?, work: Int) {
+  search.layout.supply.allowance = allowance
+  search.layout.supply.set_thrift(low_thrift)
+  attach_sections(edit search, @grid, work / 8)
+  chase_ends(edit search, @grid, work / 2)
+  economize(edit search, @grid, work / 16, :keep_attached)
 }
