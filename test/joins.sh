@@ -1,5 +1,5 @@
 #!/bin/sh
-# Plans red blocks whose boxes fill them but can't join them, with a shop that has plenty.
+# Plans models that only hold together with bought bricks, from a shop that has plenty.
 set -eu
 
 # Takes the layers, rows and columns.
@@ -38,6 +38,36 @@ expect_joined 30 30 30 6000 '27000 1x1'
 # These may cost what all their studs would at the shop's best rate, which is 0.35 for 16.
 expect_joined 2 36 36 5670 '2592 1x1'
 expect_joined 2 64 64 17920 '8192 1x1'
+
+draw_block 2 12 24
+: > stock
+"$PROGRAM" model stock --shop shop --postage 3.50 --budget 16.13 > plan ||
+  echo "12x24 exits with $? on a budget of its quote" >> failures
+
+awk 'BEGIN {
+  print "A = red\nB = white"
+  for (z = -7.5; z < 8; z++) {
+    print "---"
+    for (y = -7.5; y < 8; y++) {
+      row = ""
+      for (x = -7.5; x < 8; x++) row = row (x*x + y*y + z*z > 64 ? "." : z < 0 ? "B" : "A")
+      print row
+    }
+  }
+}' > model
+
+skin='13 1x1 26 1x2 9 1x3 15 1x4 17 2x2 9 2x3 15 2x4 4 1x6 2 2x6'
+core='62 1x1 123 1x2 41 1x3 72 1x4 82 2x2 41 2x3 72 2x4 16 1x6 6 2x6'
+{ printf '%s %s white\n' $skin; printf '%s %s gray\n' $core; printf '%s %s red\n' $skin; } > stock
+for color in gray red white; do
+  if [ $color = gray ]; then base=2; else base=3; fi
+  for size in 1x1 1x2 1x3 1x4 2x2 2x3 2x4 1x6 2x6 1x8 2x8; do
+    printf '5000 %s %s @ 0.%02d\n' $size $color $((base + 2 * ${size%x*} * ${size#*x}))
+  done
+done > shop
+
+"$PROGRAM" model stock --shop shop --budget 0.22 > plan ||
+  echo "the ball exits with $? on a budget of its quote" >> failures
 
 # Takes the stock's one line, and prints how many cubes are loose.
 loose_from() {
