@@ -89,6 +89,28 @@ pub fn plan(
   Plan { bricks, order }
 }
 
+// A budget that covers the total with no budget gives that same plan.
+pub proof fn quote_is_honored(
+  model: Model,
+  stock: Stock,
+  seed: Int,
+  effort: Effort,
+  shop: Shop,
+  budget: Price,
+) {
+  claim if plan(model, stock, seed, effort, shop, none) returns quoted {
+    if plan(model, stock, seed, effort, shop, budget) fails _ {
+      not is_in_budget(quoted.order, budget)
+    }
+  }
+
+  claim if plan(model, stock, seed, effort, shop, none) returns quoted {
+    if plan(model, stock, seed, effort, shop, budget) returns capped {
+      if is_in_budget(quoted.order, budget) { capped == quoted }
+    }
+  }
+}
+
 fn search(
   model: Model,
   stock: Stock,
