@@ -18,6 +18,7 @@
 11. I'm charged postage exactly once if I buy a brick, even one at 0.00, and never if I buy none.
 12. A color that holds an @ or ends in a comma is always refused.
 13. With a shop and no budget, my own bricks never leave me more cubes loose than an empty stock would.
+14. If I'm quoted a total with no budget, a budget of that much or more always gives a plan, with no more left loose.
 
 ## Other rules
 - The underside is visible. The walls of a hollow that's sealed on every side are hidden.

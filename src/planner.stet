@@ -3,6 +3,7 @@ import random
 import ./brick { Brick }
 import ./model { Model }
 import ./order { Order, cents_for, is_in_budget, is_shopping_list }
+import ./ranking { rank }
 import ./search/attach { attach_sections }
 import ./search/balance { balance }
 import ./search/chase { chase_ends }
@@ -109,6 +110,22 @@ pub proof fn quote_is_honored(
       if is_in_budget(quoted.order, budget) { capped == quoted }
     }
   }
+
+  prove if plan(model, stock, seed, effort, shop, none) returns quoted {
+    quoted.bricks == search(model, stock, seed, effort, shop, none)
+  }
+
+  prove if plan(model, stock, seed, effort, shop, none) returns quoted {
+    quoted.order == Order(quoted.bricks, stock, shop)
+  }
+
+  prove if search(model, stock, seed, effort, shop, none) returns bricks {
+    if search(model, stock, seed, effort, shop, budget) returns capped {
+      if Order(bricks, stock, shop) returns order {
+        if is_in_budget(order, budget) { capped == bricks }
+      }
+    }
+  }
 }
 
 fn search(
@@ -120,20 +137,34 @@ fn search(
   budget: Price?,
 ) -> List<Brick> {
   grid = Grid(model)
-
-  // Even bricks that can't be laid would take moves from the search, and sway its going rate.
-  box = Stock { counts: stock.counts.filter((kind, _) => grid.can_use(kind.color)) }
-  seller = Shop { ..shop, lots: shop.lots.filter(lot => grid.can_use(lot.kind.color)) }
+  (box, seller) = usable(stock, shop, grid)
   if seller.lots.is_empty() {
     return paint.bricks_of(lay_out(grid, box, seed, effort).layout, grid, box)
   }
 
-  // This is just what a run without the shop would try.
-  has_enough_studs = shortage.find(model, box).is_empty()
-  own = if has_enough_studs { some(lay_out(grid, box, seed, effort).layout) } else { none }
+  own = try_without_shop(model, grid, box, seed, effort)
   (work, polish_work) = (work_for(grid, effort), polish_for(grid, effort))
-  job = shopping.Job { model, grid, stock: box, shop: seller, budget, seed, work, polish_work }
-  job.best_bricks(own)
+  job = shopping.Job { model, grid, stock: box, shop: seller, seed, work, polish_work }
+
+  // A budget steers the search, so it only gets a say if the plan without it costs too much.
+  uncapped = job.ranked_plans(own)
+  if not Order(uncapped[0], stock, shop).exceeds(budget) { return uncapped[0] }
+
+  plans = shopping.Job { ..job, budget }.ranked_plans(own) + uncapped
+  plans.min_by(bricks => rank(bricks, stock, shop, budget)) else panic("there's always a first try")
+}
+
+// This is just what a run without the shop would try.
+fn try_without_shop(model: Model, grid: Grid, stock: Stock, seed: Int, effort: Effort) -> Layout? {
+  if not shortage.find(model, stock).is_empty() { return none }
+  lay_out(grid, stock, seed, effort).layout
+}
+
+// Even bricks that can't be laid would take moves from the search, and sway its going rate.
+fn usable(stock: Stock, shop: Shop, grid: Grid) -> (Stock, Shop) {
+  counts = stock.counts.filter((kind, _) => grid.can_use(kind.color))
+  lots = shop.lots.filter(lot => grid.can_use(lot.kind.color))
+  (Stock { counts }, Shop { ..shop, lots })
 }
 
 fn work_for(grid: Grid, effort: Effort) -> Int {

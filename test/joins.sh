@@ -69,6 +69,9 @@ done > shop
 "$PROGRAM" model stock --shop shop --budget 0.22 > plan ||
   echo "the ball exits with $? on a budget of its quote" >> failures
 
+"$PROGRAM" model stock --shop shop --budget 0.01 2>&1 | grep -q 'the lowest total was 0.22' ||
+  echo "the ball's lowest total isn't its quote" >> failures
+
 # Takes the stock's one line, and prints how many cubes are loose.
 loose_from() {
   echo "$1" > stock

@@ -51,9 +51,8 @@ sed -n 's/4000\(.*\)gray/99999\1tan @ 0.05/p' stock >> shop
 expect_bill 0
 
 # Postage is added once, however many bricks are bought, and a budget of just that much will do.
-# A tight budget makes the search try harder, so this plan may have other bricks.
 budget=$((cents + 350))
 "$PROGRAM" model small.stock --shop shop --postage 3.50 --budget "$(money $budget)" > plan
 expect_bill 350
-[ "$cents" -le "$budget" ]
+[ "$cents" -eq "$budget" ]
 [ "$(grep postage plan)" = '  postage 3.50' ]

@@ -28,7 +28,7 @@ pub data Job {
   grid: read Grid,
   stock: read Stock,
   shop: read Shop,
-  budget: Price?,
+  budget: Price? = none,
   seed: Int,
   work: Int,
   polish_work: Int,
@@ -39,8 +39,9 @@ type Candidate { pieces: List<Piece>, bricks: List<Brick>, rank: Rank, is_settle
 
 const no_stock = Stock { counts: Map() }
 
-// Takes the last try without the shop, if there was one, and only replaces it with a better one.
-pub fn Job.best_bricks(self, own: Layout?) -> List<Brick> {
+// Returns the bricks of every try, with the best first. Takes the last try without the shop, if
+// there was one, and only puts a better one before it.
+pub fn Job.ranked_plans(self, own: Layout?) -> List<List<Brick>> {
   var candidates = @tries(own)
 
   // The stock can lead the search astray, so this is just what a run without it would try.
@@ -49,7 +50,8 @@ pub fn Job.best_bricks(self, own: Layout?) -> List<Brick> {
     @adopt(best_of(bought).pieces, edit candidates)
   }
 
-  best_of(candidates).bricks
+  candidates.sort_by(candidate => candidate.rank)
+  candidates.map(candidate => candidate.bricks)
 }
 
 fn Job.can_do_without_stock(self) -> Bool {

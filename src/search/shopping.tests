@@ -15,7 +15,7 @@ fn best_rank(layers: Str, box: Str, seller: Shop, budget: Price?, work: Int) -> 
     seed: 1,
     work,
     polish_work: work / 50,
-  }.best_bricks(none)
+  }.ranked_plans(none)[0]
 
   expect validity.are_valid(bricks, model, seller.added_to(held))
   rank(bricks, held, seller, budget)
