@@ -22,8 +22,6 @@ pub fn Brick.spots(self) -> List<Spot> {
 
   var spots = List<Spot>()
   for row in @corner.row..@corner.row + @rows {
-    invariant every spot: Spot { spots.has(spot) == (covers(self, spot) and spot.row < row) }
-
     for column in @corner.column..@corner.column + @columns {
       spots.push(Spot { layer: @corner.layer, row, column })
     }

@@ -105,7 +105,6 @@ proof fn two_sections_come_apart(sections: [Section], bricks: [Brick]) {
   require are_sections(sections, bricks), never_collide(bricks), sections.size > 1
   claim not hold_together(bricks)
 
-  no_brick_repeats(bricks)
   (a, b) = (sections[0].bricks[0], sections[1].bricks[0])
   first_two_count(sections, bricks, b)
   prove sections[0].bricks.count_of(a) > 0 and sections[1].bricks.count_of(b) > 0
