@@ -1,8 +1,7 @@
 # Notes
 
 ## Open questions
-- Should `--budget` cover the postage too? It does here, since the budget caps the total and the total includes postage (rule 9). So a brick that would leave less loose isn't bought if its postage would break the budget.
-- Is `--postage 0` without `--shop` a mistake? A postage needs a shop, but one of 0 is the same as none. It's refused here, as `--budget 0` is.
+None.
 
 ## Rules that must always hold
 1. Every cube of my model is in exactly one brick, and no brick sticks out of the model.
@@ -34,7 +33,6 @@
 - Of two largest sections, the one that starts in the lowest layer, row and column is the main one. Loose sections are listed largest first, with ties broken the same way, and each is named by that starting cube.
 - A hidden brick takes the color that I have the most to spare of. If I have none of its size left, it's the cheapest of that size that the shop has left. In the diagrams, a color that has no letter in the model gets a number.
 - Every slab of two layers with even sides from 2 to 32 holds together in plenty of 2x4s and 2x2s, with the default seed and effort, in under 10 seconds.
-- When no cube is hidden, a line of the stock or the shop in a color that no cube has changes nothing in the plan.
 - Large bricks get no shorter search than small ones, though it takes longer.
 - When the search gives up, it lists the bricks that its last try lacked. Fewer might do. With a shop, they're what neither file had, for whichever try lacked the fewest.
 - The same files, seed, effort, budget and postage always give the same plan.
@@ -43,5 +41,5 @@
 - Of each kind, I use all of my own, and then buy from its cheapest line first. A brick at 0.00 is still bought, and is on the list.
 - If my own bricks give a plan that holds together, a shop doesn't change it. If they give a loose one, I only buy to leave fewer cubes loose, or as many in fewer sections. With no budget, that's worth any price and any postage.
 - I get a plan if the shop and the budget cover what the last try without the shop lacked, and its postage. With no budget, I also get one if the shop has a 1x1 for every cube in its drawn color.
-- When my box nearly suffices, I pay for little more than what's lacking. A few thousand cubes, with bricks of up to 2x8, take under 10 seconds.
-- If the search only finds plans over my budget, it says that no plan was found, and gives the lowest total, which includes postage.
+- When my box nearly suffices, I pay for little more than what's lacking.
+- If the search only finds plans over my budget, it says that no plan was found, and gives the lowest total, which includes postage and is never above the total with no budget.

@@ -63,7 +63,7 @@ Likely slips are refused, with the line's number:
 | 141 | The plan's reader went away, as with `\| head`. |
 
 ## Buying bricks
-`--shop FILE` names a price list. Each line is a stock line, then `@` and the price of one brick, from 0 to 1000000 with at most two decimals. A kind may have several lines, and the stock's slips are refused here too. `--postage PRICE` is the seller's flat charge, which you pay once if you buy any brick, even one at 0.00. `--budget PRICE` caps the total, which includes postage. Both need `--shop`. This is post.shop:
+`--shop FILE` names a price list. Each line is a stock line, then `@` and the price of one brick, from 0 to 1000000 with at most two decimals. A kind may have several lines, and the stock's slips are refused here too. `--postage PRICE` is the seller's flat charge, which you pay once if you buy any brick, even one at 0.00. `--budget PRICE` caps the total, which includes postage. Both need `--shop`, even at 0. A second `--shop` is refused, since there's one shop to a run. This is post.shop:
 
     5 1x2 red @ 0.10
     2 1x2 red @ 0.04
@@ -86,18 +86,20 @@ With `--budget 3.67` there's no plan, and you're told that the lowest total was 
 
 Few loose cubes and sections come first, then a low total, then few bricks bought, and then staggering. **With no budget, it pays any price to leave less loose,** even for a model that can never hold together, such as a single layer, and even if the postage costs more than the bricks.
 - If your own bricks give a plan that holds together, you get that plan and buy nothing. If they give a loose one, you only buy to make it less loose.
+- With no budget, your own bricks never leave more cubes loose than an empty stock would.
+- If you're quoted a total with no budget, a budget of that much or more gives the same plan. A lower one starts another search, which may leave much more loose.
 - If the search gives up without the shop, and the shop and the budget cover what it lacked, with any postage, you get a plan. So you do with no budget, if there's a 1x1 on sale for every cube in its drawn color.
 - Of each kind, you use all of your own, and then buy from the cheapest line first. A hidden brick is only bought if you have none of its size to spare, and then in the cheapest color.
 
 ## The search
-It covers each layer, and reworks a few bricks at a time until they fit the stock. Where that fails, it covers that part of the layer again by backtracking. It then retries the layers around loose sections. If some are still loose, it shifts bricks one after another across the layers, so that chains of bricks can join end to end, as they have to in a base of 2x4s and 2x2s. Last, it tidies the joints. It isn't exhaustive, so it can miss a plan or a way to attach a section, mostly when there's hardly a brick to spare or the stock has only one or two sizes. A two-layer base of 2x4s and 2x2s may be left loose if it's larger than about 40x40. `--effort 10` searches up to ten times as long, and `--seed 2` makes other choices.
+It covers each layer, and reworks a few bricks at a time until they fit the stock. Where that fails, it covers that part of the layer again by backtracking. It then retries the layers around loose sections. If some are still loose, it shifts bricks one after another across the layers, so that chains of bricks can join end to end, as they have to in a base of 2x4s and 2x2s. Last, it tidies the joints. It isn't exhaustive, so it can miss a plan or a way to attach a section, mostly when there's hardly a brick to spare or the stock has only one or two sizes. A two-layer base of 2x4s and 2x2s may be left loose if it's larger than about 40x40. `--effort 10` searches up to ten times as long, and `--seed 2` makes other choices. When no cube is hidden, a line of the stock or the shop in a color that no cube has changes nothing in the plan.
 
-With a shop, it first searches without it. If that gives no plan, it looks for the cheapest one. It then buys what joins any loose sections, and trims the bill again. The total is low, but may not be the lowest, so a very tight budget may need more effort or another seed.
+With a shop, it first searches without it. If that gives no plan, it looks for the cheapest one. It then buys what joins any loose sections, and trims the bill again. If another plan could still be less loose, it also plans as if your stock were empty, and works your bricks into that. All of this ignores the budget. Only if the best plan costs too much does it search again, within the budget. The total is low, but may not be the lowest, so a very tight budget may need more effort or another seed.
 
-With bricks of up to 2x8, a few thousand cubes take up to four seconds, or eight with a shop, and a million take 15 seconds to about a minute. Larger bricks are slower, above all when something can't be attached: a single layer of a thousand or two cubes takes about 10 seconds with bricks of up to 16x16, and 20 with a 32x32.
+With bricks of up to 2x8, a few thousand cubes take up to four seconds. With a shop they take under 10, or up to 20 when the plan stays loose or the budget is below the total with no budget. A million cubes take 15 seconds to about a minute. If much has to be bought they take two or three minutes, and longer in those two cases. Larger bricks are slower, above all when something can't be attached: with no shop, a single layer of a thousand or two cubes takes about 10 seconds with bricks of up to 16x16, and 20 with a 32x32.
 
 ## What's proved, and what's tested
-The proofs start once your files and options have been read, and stop before the plan is written out. They don't say that a plan is the best one: it may leave a section loose, or buy bricks and pay postage, where another plan wouldn't.
+Apart from the one about colors' names, the proofs start once your files and options have been read. They stop before the plan is written out. They don't say that a plan is the best one: it may leave a section loose, or buy bricks and pay postage, where another plan wouldn't.
 
 The search itself isn't proved. **Every plan is checked at run time, before it's printed,** and one that fails is never printed. That check is proved to pass a plan exactly when:
 - Every cube is in exactly one brick, and no brick sticks out of the model.
@@ -108,6 +110,8 @@ These are **proved** too:
 - The shopping list is exactly what the checked plan uses beyond your stock, and never has more than the shop offers at a price. No brick is bought while one of its kind is left for less.
 - The list has the postage once if the plan uses any brick beyond your stock. If it doesn't, the list is empty and costs nothing.
 - The total is exactly the cost of the list's bricks and its postage. It's checked against the budget on every run, and a plan that's over it is never printed.
+- If a run with no budget gives a plan, the same run with a budget of its total or more is never refused, and gives the same bricks and shopping list.
+- No color that's read from a model, a stock or a shop holds an `@` or ends in a comma. That such a line is refused, with its number, is only tested.
 - The sections hold each brick of the checked plan once, and no other bricks. Two bricks are in one section exactly when a chain of overlaps between adjacent layers joins them.
 - The section with the most cubes comes first, and of two equal ones, the one that starts earlier.
 - Once a plan is printed, the exit code is 0 if such a chain joins every two of its bricks, and 1 if not. A run that fails to read its files, find a plan or write it out never exits with 0 or 1.
@@ -121,5 +125,7 @@ These are **only tested:**
 - That the search finds a plan, staggers its joints, uses spare colors and attaches what it can, and that when it gives up, it lists the bricks that it lacked.
 - That each of the 136 slabs of two layers with even sides from 2 to 32 holds together in 2x4s and 2x2s, within 10 seconds, and that 24 ragged bases, each known to have such a plan, hold together too.
 - How a plan is chosen with a shop: that a plan of your own bricks is kept or made less loose, the two cases in which you always get a plan, the colors of hidden bricks, that what's left of a budget after postage goes on joins, and that the total is the lowest found.
+- That your own bricks never leave more cubes loose than an empty stock, on random small models and two large bases. Five large blocks, whose boxes are all or mostly 1x1s, hold together within set totals.
+- That lines in colors that can't be used change nothing.
 - That six models of a few thousand cubes, whose boxes lack one brick in 50, hold together within 10 seconds for at most a quarter more than those bricks cost.
 - That a seed always gives the same plan, that another may give another, and that more effort gives each stage of the search more work.
