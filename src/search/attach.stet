@@ -4,7 +4,7 @@ import ./grid { Grid }
 import ./layout { Layout, Piece }
 import ./looseness { total_looseness }
 import ./rework { Change }
-import ./survey { Seam, seams_between, survey, survey_work }
+import ./survey { Seam, seams_between, seams_of, survey, survey_work }
 import ./state { Search }
 
 // Saving the layout and comparing with it takes about as long as this many surveys.
@@ -24,7 +24,7 @@ pub fn attach_sections(edit search: Search, grid: Grid, work: Int) {
   start = search.layout.laid_pieces()
   retry_seams(edit search, grid, work / 2)
   while search.work_done < limit {
-    seams = seams_between(survey(search.layout, grid), grid)
+    seams = seams_of(search.layout, grid)
     seam = search.rng.choice(seams) else return
     gamble(edit search, grid, seam, work / 2 / gambles)
   }

@@ -8,7 +8,7 @@ import ./grid { Grid }
 import ./looseness { is_end, measure, total_looseness }
 import ./rework { Change, enlarge }
 import ./state { Search }
-import ./survey { seams_between, survey, survey_work }
+import ./survey { has_seams, seams_of, survey_work }
 
 // No move may go against the goal.
 type Goal = few_sections | little_looseness
@@ -23,7 +23,7 @@ const moves_per_exchange = 16
 // Needs a layout that's within the stock, and keeps it so. It leaves the layout less loose, or else
 // as it was.
 pub fn chase_ends(edit search: Search, grid: Grid, work: Int) {
-  if seams_between(survey(search.layout, grid), grid).is_empty() { return }
+  if not has_seams(search.layout, grid) { return }
   saved = copy search.layout
   before = measure(saved, grid, saved.laid_pieces())
 
@@ -45,7 +45,7 @@ pub fn chase_ends(edit search: Search, grid: Grid, work: Int) {
 fn chase_for(edit search: Search, grid: Grid, goal: Goal, work: Int) {
   limit = search.work_done + work
   while search.work_done < limit {
-    seams = seams_between(survey(search.layout, grid), grid)
+    seams = seams_of(search.layout, grid)
     if seams.is_empty() { return }
     ends = search.layout.laid_pieces().filter(piece => is_end(search.layout, grid, piece))
     search.work_done += surveys_per_round * survey_work(grid)

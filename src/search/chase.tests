@@ -2,6 +2,7 @@ import random
 import ./attach { attach_sections }
 import ./fixtures { covered }
 import ./layout { Layout }
+import ./survey { survey }
 
 const plenty = "999 2x4 red\n999 2x2 red"
 

@@ -21,7 +21,7 @@ import ./polish { polish }
 import ./retile { retile_overdrawn }
 import ./state { Search }
 import ./supply { Need, Supply }
-import ./survey { seams_between, survey }
+import ./survey { has_seams }
 
 pub data Job {
   model: read Model,
@@ -85,7 +85,7 @@ fn Job.tries(self, own: Layout?) -> List<Candidate> {
     rest.finish(edit search, edit candidates)
   }
 
-  if search.layout.supply.overdraft == 0 and @has_seams(search.layout) {
+  if search.layout.supply.overdraft == 0 and has_seams(search.layout, @grid) {
     rest.buy_joins(edit search, edit candidates)
   }
 
@@ -100,12 +100,8 @@ fn best_of(candidates: [Candidate]) -> read Candidate {
 fn Job.judge(self, layout: Layout) -> Candidate {
   bricks = paint.bricks_of(layout, @grid, @stock, @shop)
   found = rank(bricks, @stock, @shop, @budget)
-  is_settled = found.bricks_lacking == 0 and not @has_seams(layout)
+  is_settled = found.bricks_lacking == 0 and not has_seams(layout, @grid)
   Candidate { pieces: layout.laid_pieces(), bricks, rank: found, is_settled }
-}
-
-fn Job.has_seams(self, layout: Layout) -> Bool {
-  not seams_between(survey(layout, @grid), @grid).is_empty()
 }
 
 fn Job.is_over_budget(self, layout: Layout) -> Bool {
@@ -197,7 +193,7 @@ fn Job.buy_joins(self, edit search: Search, edit candidates: List<Candidate>) {
 // has work for, so they go on for as long as each takes away a tenth of the looseness.
 fn Job.join_within(self, edit search: Search, allowance: Spending?) {
   @join_and_trim(edit search, allowance, @work)
-  while @has_seams(search.layout) {
+  while has_seams(search.layout, @grid) {
     before = total_looseness(search.layout, @grid)
     @join_and_trim(edit search, allowance, @work / 2)
     if 10 * (before - total_looseness(search.layout, @grid)) < before { return }

@@ -36,3 +36,10 @@ pub fn seams_between(sections: UnionFind, grid: Grid) -> List<Seam> {
 
   seams
 }
+
+pub fn seams_of(layout: Layout, grid: Grid) -> List<Seam> {
+  seams_between(survey(layout, grid), grid)
+}
+
+// Whether one brick could still join any two sections.
+pub fn has_seams(layout: Layout, grid: Grid) -> Bool { not seams_of(layout, grid).is_empty() }
