@@ -18,7 +18,7 @@ const repayment_step = 20
 // Half of the work is kept for this many gambles.
 const gambles = 100
 
-// Needs a layout that's within the stock, and keeps it so. It never leaves the layout looser.
+// Needs a layout that isn't in debt, and keeps it so. It never leaves the layout looser.
 pub fn attach_sections(edit search: Search, grid: Grid, work: Int) {
   limit = search.work_done + work
   start = search.layout.laid_pieces()

@@ -1,15 +1,15 @@
-// Brings an overdrawn layout back within the stock, and within any allowance.
+// Brings a layout out of debt, so that it's within the stock, the shop and any allowance.
 import ./grid { Grid }
 import ./state { Search, detour_cost }
 
 pub const moves_per_pool = 50
 
-// A pool that stays overdrawn gets dearer, until it pays to overdraw another one instead. So the
-// overdraft wanders from kind to kind, until it meets bricks that are spare.
+// A pool that stays in debt gets dearer, until it pays to borrow from another one instead. So the
+// debt wanders from kind to kind, until it meets bricks that are spare.
 pub fn balance(edit search: Search, grid: Grid, work: Int) {
   limit = search.work_done + work
   while search.layout.supply.is_in_debt() and search.work_done < limit {
-    for pool in search.layout.supply.overdrawn_pools() {
+    for pool in search.layout.supply.pools_in_debt() {
       if not relieve(edit search, grid, pool) { search.layout.supply.raise_price(pool) }
     }
   }
@@ -28,9 +28,9 @@ fn relieve(edit search: Search, grid: Grid, pool: Int) -> Bool {
   has_gained
 }
 
-// A cube to make a move at, or none if the pool isn't overdrawn.
+// A cube to make a move at, or none if the pool isn't in debt.
 pub fn place_to_relieve(edit search: Search, grid: Grid, pool: Int) -> Int? {
-  user = try search.layout.supply.excess_user(pool, edit search.rng)
+  user = try search.layout.supply.debtor(pool, edit search.rng)
 
   // Some moves are made anywhere, since that may free a brick that can stand in for this one.
   if search.rng.below(4) == 0 { search.rng.below(grid.cubes.size) } else { user }

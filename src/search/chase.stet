@@ -20,7 +20,7 @@ const cubes_per_chase = 100
 const moves_per_chase = 32
 const moves_per_exchange = 16
 
-// Needs a layout that's within the stock, and keeps it so. It leaves the layout less loose, or else
+// Needs a layout that isn't in debt, and keeps it so. It leaves the layout less loose, or else
 // as it was.
 pub fn chase_ends(edit search: Search, grid: Grid, work: Int) {
   if not has_seams(search.layout, grid) { return }

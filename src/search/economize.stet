@@ -40,7 +40,7 @@ fn detour_cost(change: Change) -> Int {
 // It's worth going on for this many times the patience, while the bill keeps falling.
 const most_work_per_patience = 3
 
-// This is balancing, with every brick that's bought counted as an overdraft. That can seldom be
+// This is balancing, with every brick that's bought counted as a debt. That can seldom be
 // repaid in full, so it stops when `patience` work has saved nothing, and goes back to the lowest
 // bill that it saw. It takes away any allowance.
 pub fn economize(edit search: Search, grid: Grid, patience: Int, care: Care) {
@@ -58,7 +58,7 @@ pub fn economize(edit search: Search, grid: Grid, patience: Int, care: Care) {
 
     rounds_left -= 1
     search.layout.supply.set_thrift(usual_thrift)
-    for pool in search.layout.supply.overdrawn_pools() {
+    for pool in search.layout.supply.pools_in_debt() {
       if not relieve(edit search, grid, pool, care, edit record) {
         search.layout.supply.raise_price(pool)
       }

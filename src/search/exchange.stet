@@ -9,7 +9,7 @@ const pieces_per_move = 5
 
 // Takes two stacked cubes. Their pieces change layers, and so do all that a chain of overlaps
 // within those two layers joins to them. So every cube stays in its section. Returns false, with
-// the layout unchanged, if the model's shape, its colors or the stock don't allow that.
+// the layout unchanged, if the model's shape or colors don't allow that, or it would be in debt.
 pub fn exchange_layers(edit search: Search, grid: Grid, a: Int, b: Int) -> Bool {
   edit layout = search.layout
   lower = grid.cubes[min(a, b)].spot.layer

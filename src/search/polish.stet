@@ -2,7 +2,7 @@
 import ./grid { Grid }
 import ./state { Effect, Search }
 
-// Needs a layout that's within the stock, and keeps it so. It never makes the layout looser.
+// Needs a layout that isn't in debt, and keeps it so. It never makes the layout looser.
 pub fn polish(edit search: Search, grid: Grid, work: Int) {
   limit = search.work_done + work
   var cube = 0

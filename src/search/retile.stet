@@ -1,6 +1,6 @@
 // Covers an overdrawn patch again from bare, by backtracking.
 //
-// With few shapes in stock, one misplaced piece can leave a gap on the far side of its layer, and
+// With few shapes to be had, one misplaced piece can leave a gap on the far side of its layer, and
 // no small move brings the two together.
 import graph { UnionFind }
 import random
@@ -13,7 +13,7 @@ import ./supply { Need }
 // Which piece to try first. Staggering gives the best cover, and plain rows are likelier to fit.
 type Preference = staggered | along_rows | along_columns
 
-// Never adds to the overdraft.
+// Never adds to the overdraft. It takes no notice of an allowance.
 pub fn retile_overdrawn(edit search: Search, grid: Grid, work: Int) {
   overdrawn = patches(grid).filter(patch => is_overdrawn(search.layout, patch))
   cube_count = overdrawn.sum(patch => patch.size)
@@ -43,7 +43,7 @@ fn is_overdrawn(layout: Layout, patch: [Int]) -> Bool {
   patch.any(cube => layout.pieces[cube] is some(piece) and layout.supply.is_overdrawn(piece.need))
 }
 
-// Lays the cheapest cover that's found in stock, or else leaves the patch as it was.
+// Lays the cheapest cover that's found in the supply, or else leaves the patch as it was.
 fn retile(edit search: Search, grid: Grid, patch: [Int], work: Int) {
   old_pieces = patch.filter_map(cube => search.layout.pieces[cube])
   for piece in old_pieces { search.layout.lift(grid, piece) }
@@ -70,7 +70,7 @@ type Choice {
 
 // Lays a cover of a bare patch and returns it, or else leaves the patch bare.
 //
-// A dead end isn't tried again, even if other bricks lead to it and so leave others in stock. That
+// A dead end isn't tried again, even if other bricks lead to it and so leave others spare. That
 // can only lose a cover if some kind runs out.
 fn backtrack(
   edit search: Search,
@@ -148,7 +148,7 @@ fn has_room(layout: Layout, grid: Grid, cube: Int, footprint: Footprint) -> Bool
   for _ in 0..footprint.rows {
     var corner = top
     for _ in 0..footprint.columns {
-      if fit_in_stock(layout, grid, corner, footprint) is not none { return true }
+      if fit_in_supply(layout, grid, corner, footprint) is not none { return true }
       corner = grid.cubes[corner].west else break
     }
 
@@ -158,10 +158,10 @@ fn has_room(layout: Layout, grid: Grid, cube: Int, footprint: Footprint) -> Bool
   false
 }
 
-// The pieces in stock that fit with their corner on this cube. The preferred one is last.
+// The pieces in the supply that fit with their corner on this cube. The preferred one is last.
 fn options(layout: Layout, grid: Grid, corner: Int, preference: Preference) -> List<Piece> {
   var pieces =
-    layout.footprints.filter_map(footprint => fit_in_stock(layout, grid, corner, footprint))
+    layout.footprints.filter_map(footprint => fit_in_supply(layout, grid, corner, footprint))
   match preference {
     :staggered => pieces.sort_by(piece => F64(piece.studs()) / F64(layout.cost(grid, piece)))
     :along_rows => pieces.sort_by(piece => (piece.studs(), piece.columns))
@@ -171,7 +171,7 @@ fn options(layout: Layout, grid: Grid, corner: Int, preference: Preference) -> L
   pieces
 }
 
-fn fit_in_stock(layout: Layout, grid: Grid, corner: Int, footprint: Footprint) -> Piece? {
+fn fit_in_supply(layout: Layout, grid: Grid, corner: Int, footprint: Footprint) -> Piece? {
   piece = try fit(grid, corner, footprint, cube => layout.owners[cube] is none)
   if layout.supply.has(piece.need) { piece } else { none }
 }

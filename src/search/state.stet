@@ -13,7 +13,7 @@ pub data Search { layout: Layout, rng: Rng, work_done: Int = 0, trial: Trial? = 
 // A move that adds a few bricks is often on the way to a better one.
 pub const detour_cost = 40
 
-// Attaching a section is worth an overdraft, which the trial then has to repay.
+// Attaching a section is worth a debt, which the trial then has to repay.
 const looseness_cost = 1000
 
 // Visiting this many pieces takes about as long as a move.

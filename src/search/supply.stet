@@ -1,10 +1,15 @@
-// Tracks how a layout draws on the stock. The search may overdraw it for a while, at a price.
+// Tracks how a layout draws on the supply, which is the stock and any shop together.
 //
 // A brick that's wholly hidden gets its color last, from whatever is left over. So each shape has a
 // pool for each visible color, and one for all of its colors together. A visible brick draws on two
 // pools, and a hidden one only on the last.
 //
 // With a shop, the pools hold its bricks too, and a bill says what those cost.
+//
+// The search may go too far for a while, at a price, and there's a word for each way to do so:
+// - Overdrawn: it uses more of a brick than the stock and the shop hold. Money plays no part.
+// - Overspent: its bill is above the allowance, which is the most that a stage may spend.
+// - In debt: it's overdrawn or overspent.
 import random { Rng }
 import ../shop { Shop }
 import ../stock { Kind, Shape, Stock }
@@ -73,7 +78,7 @@ fn Pool.surcharge(self) -> Int {
   if @users.size < @owned { 0 } else if @users.size < @limit { @markup } else { @price + @markup }
 }
 
-// What one more such brick would cost, which is nothing while it's in stock.
+// What one more such brick would cost, which is nothing while the stock alone has one.
 pub fn Supply.surcharge(self, need: Need) -> Int {
   for_color = if @color_pool(need) is some(pool) { @pools[pool].surcharge() } else { 0 }
   for_buying = if @bill is some(bill) { bill.surcharge(need) } else { 0 }
@@ -92,8 +97,8 @@ fn Supply.is_overspent(self) -> Bool { @allowance is some(most) and @spent() > m
 
 pub fn Supply.is_in_debt(self) -> Bool { @overdraft > 0 or @is_overspent() }
 
-// While the allowance is overspent, any brick that's bought is one too many.
-fn Supply.has_excess(self, pool: Pool) -> Bool {
+// While the allowance is overspent, every pool that buys a brick shares the debt.
+fn Supply.is_pool_in_debt(self, pool: Pool) -> Bool {
   pool.users.size > if @is_overspent() { pool.owned } else { pool.limit }
 }
 
@@ -124,19 +129,19 @@ pub fn Supply.put_back(edit self, need: Need, user: Int) {
   }
 }
 
-pub fn Supply.overdrawn_pools(self) -> List<Int> {
+pub fn Supply.pools_in_debt(self) -> List<Int> {
   var found = List<Int>()
   for index, pool in @pools {
-    if @has_excess(pool) { found.push(index) }
+    if @is_pool_in_debt(pool) { found.push(index) }
   }
 
   found
 }
 
-// One of the pool's users at random, or none if the pool isn't overdrawn.
-pub fn Supply.excess_user(self, index: Int, edit rng: Rng) -> Int? {
+// One of the pool's users at random, or none if the pool isn't in debt.
+pub fn Supply.debtor(self, index: Int, edit rng: Rng) -> Int? {
   pool = @pools[index]
-  if @has_excess(pool) { pool.users.key_at(rng.below(pool.users.size)) } else { none }
+  if @is_pool_in_debt(pool) { pool.users.key_at(rng.below(pool.users.size)) } else { none }
 }
 
 pub fn Supply.raise_price(edit self, index: Int) {
