@@ -46,7 +46,7 @@ fn gamble(edit search: Search, grid: Grid, seam: Seam, work: Int) {
   search.work_done += survey_work(grid) * surveys_per_gamble
   _ = search.rework(grid, seam.first, seam.last) else return
   balance(edit search, grid, work)
-  if not search.layout.supply.is_in_debt() {
+  if not search.is_in_debt() {
     retry_seams(edit search, grid, work)
     if total_looseness(search.layout, grid) <= total_looseness(saved, grid) { return }
   }

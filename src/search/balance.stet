@@ -8,8 +8,8 @@ pub const moves_per_pool = 50
 // debt wanders from kind to kind, until it meets bricks that are spare.
 pub fn balance(edit search: Search, grid: Grid, work: Int) {
   limit = search.work_done + work
-  while search.layout.supply.is_in_debt() and search.work_done < limit {
-    for pool in search.layout.supply.pools_in_debt() {
+  while search.is_in_debt() and search.work_done < limit {
+    for pool in search.pools_in_debt() {
       if not relieve(edit search, grid, pool) { search.layout.supply.raise_price(pool) }
     }
   }
@@ -30,7 +30,7 @@ fn relieve(edit search: Search, grid: Grid, pool: Int) -> Bool {
 
 // A cube to make a move at, or none if the pool isn't in debt.
 pub fn place_to_relieve(edit search: Search, grid: Grid, pool: Int) -> Int? {
-  user = try search.layout.supply.debtor(pool, edit search.rng)
+  user = try search.layout.supply.debtor(pool, search.allowance, edit search.rng)
 
   // Some moves are made anywhere, since that may free a brick that can stand in for this one.
   if search.rng.below(4) == 0 { search.rng.below(grid.cubes.size) } else { user }

@@ -88,7 +88,7 @@ fn chase(edit search: Search, grid: Grid, goal: Goal, start: Int) {
 
 // Returns whether the latest change was kept.
 fn keep_or_undo(edit search: Search, grid: Grid, goal: Goal, change: Change) -> Bool {
-  is_kept = not search.layout.supply.is_in_debt() and match goal {
+  is_kept = not search.is_in_debt() and match goal {
     :few_sections => search.effect_of(grid, change).added_sections <= 0
     :little_looseness => search.effect_of(grid, change).loosening <= 0
   }

@@ -40,16 +40,18 @@ fn detour_cost(change: Change) -> Int {
 // It's worth going on for this many times the patience, while the bill keeps falling.
 const most_work_per_patience = 3
 
-// This is balancing, with every brick that's bought counted as a debt. That can seldom be
-// repaid in full, so it stops when `patience` work has saved nothing, and goes back to the lowest
-// bill that it saw. It takes away any allowance.
+// This is balancing under an allowance of nothing, so that every brick that's bought is a debt.
+// That can seldom be repaid in full, so it stops when `patience` work has saved nothing, and goes
+// back to the lowest bill that it saw.
 pub fn economize(edit search: Search, grid: Grid, patience: Int, care: Care) {
+  search.within(Spending {}, (edit frugal) => repay(edit frugal, grid, patience, care))
+}
+
+fn repay(edit search: Search, grid: Grid, patience: Int, care: Care) {
   limit = search.work_done + most_work_per_patience * patience
   var record = Record { spent: search.layout.supply.spent(), work_done: search.work_done }
   var rounds_left = 0
-  search.layout.supply.allowance = Spending {}
-  while search.layout.supply.is_in_debt()
-      and search.work_done < min(limit, record.work_done + patience) {
+  while search.is_in_debt() and search.work_done < min(limit, record.work_done + patience) {
     // Markups would drown out the shop's prices, so they start again every 4 to 32 rounds.
     if rounds_left == 0 {
       search.layout.supply.reset_prices()
@@ -58,7 +60,7 @@ pub fn economize(edit search: Search, grid: Grid, patience: Int, care: Care) {
 
     rounds_left -= 1
     search.layout.supply.set_thrift(usual_thrift)
-    for pool in search.layout.supply.pools_in_debt() {
+    for pool in search.pools_in_debt() {
       if not relieve(edit search, grid, pool, care, edit record) {
         search.layout.supply.raise_price(pool)
       }
@@ -67,7 +69,6 @@ pub fn economize(edit search: Search, grid: Grid, patience: Int, care: Care) {
 
   for change in reverse record.later_changes { change.undo(edit search.layout, grid) }
   search.layout.supply.reset_prices()
-  search.layout.supply.allowance = none
 }
 
 // Returns whether any move was a clear gain.

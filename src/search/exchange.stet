@@ -23,7 +23,7 @@ pub fn exchange_layers(edit search: Search, grid: Grid, a: Int, b: Int) -> Bool 
 
   change = Change { lifted: lifted.into_list(), laid }
   change.redo(edit layout, grid)
-  if not layout.supply.is_in_debt() { return true }
+  if not layout.supply.is_in_debt(search.allowance) { return true }
   change.undo(edit layout, grid)
   false
 }

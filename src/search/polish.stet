@@ -9,7 +9,7 @@ pub fn polish(edit search: Search, grid: Grid, work: Int) {
   while search.work_done < limit {
     cube = (cube + 1) % grid.cubes.size
     change = search.rework(grid, cube, cube) else continue
-    is_better = change.cost < 0 and not search.layout.supply.is_in_debt()
+    is_better = change.cost < 0 and not search.is_in_debt()
     if not is_better or may_loosen(search.effect_of(grid, change)) {
       change.undo(edit search.layout, grid)
     }

@@ -135,9 +135,10 @@ fn Job.pay_little(self, edit search: Search) {
   if search.layout.supply.overdraft > 0 { return }
 
   @economize_from_several_starts(edit search)
-  search.layout.supply.allowance = search.layout.supply.spent()
-  attach_sections(edit search, @grid, @work / 8)
-  chase_ends(edit search, @grid, @work)
+  search.within(search.layout.supply.spent(), (edit capped) => {
+    attach_sections(edit capped, @grid, @work / 8)
+    chase_ends(edit capped, @grid, @work)
+  })
 }
 
 // A flaw can run across a whole layer, and then a new cover is likelier to be rid of it than a
@@ -162,8 +163,8 @@ fn Job.economize_from_several_starts(self, edit search: Search) {
 fn Job.finish(self, edit search: Search, edit candidates: List<Candidate>) {
   rough = @judge(search.layout)
   if search.layout.supply.overdraft == 0 {
-    search.layout.supply.allowance = search.layout.supply.spent()
-    polish(edit search, @grid, @polish_work)
+    spent = search.layout.supply.spent()
+    search.within(spent, (edit capped) => polish(edit capped, @grid, @polish_work))
     candidates.push(@judge(search.layout))
   }
 
@@ -201,9 +202,11 @@ fn Job.join_within(self, edit search: Search, allowance: Spending?) {
 }
 
 fn Job.join_and_trim(self, edit search: Search, allowance: Spending?, work: Int) {
-  search.layout.supply.allowance = allowance
   search.layout.supply.set_thrift(low_thrift)
-  attach_sections(edit search, @grid, work / 8)
-  chase_ends(edit search, @grid, work / 2)
+  search.within(allowance, (edit capped) => {
+    attach_sections(edit capped, @grid, work / 8)
+    chase_ends(edit capped, @grid, work / 2)
+  })
+
   economize(edit search, @grid, work / 16, :keep_attached)
 }

@@ -1,5 +1,6 @@
 // A search in progress, and how it decides whether to keep a move.
 import random { Rng }
+import ./bill { Spending }
 import ./grid { Grid }
 import ./layout { Layout }
 import ./looseness { measure, section_weight }
@@ -8,7 +9,24 @@ import ./rework { Change, rework }
 // Moves that stand or fall together, and how much looser they've made the layout.
 pub data Trial { changes: List<Change> = [], loosening: Int = 0 }
 
-pub data Search { layout: Layout, rng: Rng, work_done: Int = 0, trial: Trial? = none }
+pub data Search {
+  layout: Layout,
+  rng: Rng,
+  work_done: Int = 0,
+  trial: Trial? = none,
+  allowance: Spending? = none,  // the most that the bill may come to, which only `within` sets
+}
+
+// Runs the stages under this allowance. With none, they may spend anything, and so may any stage
+// that's run outside this call.
+pub fn Search.within(edit self, allowance: Spending?, stages: fn(edit Search)) {
+  outer = replace(edit @allowance, allowance)
+  stages(edit self)
+  @allowance = outer
+}
+
+pub fn Search.is_in_debt(self) -> Bool { @layout.supply.is_in_debt(@allowance) }
+pub fn Search.pools_in_debt(self) -> List<Int> { @layout.supply.pools_in_debt(@allowance) }
 
 // A move that adds a few bricks is often on the way to a better one.
 pub const detour_cost = 40
@@ -75,7 +93,7 @@ pub fn Search.run_trial(edit self, grid: Grid, moves: fn(edit Search)) -> Bool {
   @trial = Trial {}
   moves(edit self)
   trial = @trial.take() else panic("trials aren't nested")
-  if not @layout.supply.is_in_debt() and trial.loosening <= 0 { return trial.loosening < 0 }
+  if not @is_in_debt() and trial.loosening <= 0 { return trial.loosening < 0 }
   for change in reverse trial.changes { change.undo(edit @layout, grid) }
   false
 }

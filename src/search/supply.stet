@@ -28,7 +28,6 @@ pub type Supply {
   pools: List<Pool>,
   bill: Bill?,
   marked_up: Set<Int> = Set(),      // the pools whose price has been raised
-  pub allowance: Spending? = none,  // the most that the bill may come to
   pub readonly overdraft: Int = 0,  // in studs, added up over the pools
 }
 
@@ -93,13 +92,17 @@ pub fn Supply.has(self, need: Need) -> Bool {
 
 pub fn Supply.spent(self) -> Spending { @bill?.spent else Spending {} }
 
-fn Supply.is_overspent(self) -> Bool { @allowance is some(most) and @spent() > most }
+fn Supply.is_overspent(self, allowance: Spending?) -> Bool {
+  allowance is some(most) and @spent() > most
+}
 
-pub fn Supply.is_in_debt(self) -> Bool { @overdraft > 0 or @is_overspent() }
+pub fn Supply.is_in_debt(self, allowance: Spending?) -> Bool {
+  @overdraft > 0 or @is_overspent(allowance)
+}
 
 // While the allowance is overspent, every pool that buys a brick shares the debt.
-fn Supply.is_pool_in_debt(self, pool: Pool) -> Bool {
-  pool.users.size > if @is_overspent() { pool.owned } else { pool.limit }
+fn Supply.is_pool_in_debt(self, pool: Pool, allowance: Spending?) -> Bool {
+  pool.users.size > if @is_overspent(allowance) { pool.owned } else { pool.limit }
 }
 
 pub fn Supply.set_thrift(edit self, thrift: Int) {
@@ -129,19 +132,23 @@ pub fn Supply.put_back(edit self, need: Need, user: Int) {
   }
 }
 
-pub fn Supply.pools_in_debt(self) -> List<Int> {
+pub fn Supply.pools_in_debt(self, allowance: Spending?) -> List<Int> {
   var found = List<Int>()
   for index, pool in @pools {
-    if @is_pool_in_debt(pool) { found.push(index) }
+    if @is_pool_in_debt(pool, allowance) { found.push(index) }
   }
 
   found
 }
 
 // One of the pool's users at random, or none if the pool isn't in debt.
-pub fn Supply.debtor(self, index: Int, edit rng: Rng) -> Int? {
+pub fn Supply.debtor(self, index: Int, allowance: Spending?, edit rng: Rng) -> Int? {
   pool = @pools[index]
-  if @is_pool_in_debt(pool) { pool.users.key_at(rng.below(pool.users.size)) } else { none }
+  if @is_pool_in_debt(pool, allowance) {
+    pool.users.key_at(rng.below(pool.users.size))
+  } else {
+    none
+  }
 }
 
 pub fn Supply.raise_price(edit self, index: Int) {
