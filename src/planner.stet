@@ -3,10 +3,10 @@ import random
 import ./brick { Brick }
 import ./model { Model }
 import ./order { Order, cents_for, is_in_budget, is_shopping_list }
-import ./ranking { rank }
 import ./search/attach { attach_sections }
 import ./search/balance { balance }
 import ./search/chase { chase_ends }
+import ./search/choice { choose }
 import ./search/cover
 import ./search/grid { Grid }
 import ./search/layout { Layout }
@@ -145,13 +145,7 @@ fn search(
   own = try_without_shop(model, grid, box, seed, effort)
   (work, polish_work) = (work_for(grid, effort), polish_for(grid, effort))
   job = shopping.Job { model, grid, stock: box, shop: seller, seed, work, polish_work }
-
-  // A budget steers the search, so it only gets a say if the plan without it costs too much.
-  uncapped = job.ranked_plans(own)
-  if not Order(uncapped[0], stock, shop).exceeds(budget) { return uncapped[0] }
-
-  plans = shopping.Job { ..job, budget }.ranked_plans(own) + uncapped
-  plans.min_by(bricks => rank(bricks, stock, shop, budget)) else panic("there's always a first try")
+  choose(job, own, stock, shop, budget)
 }
 
 // This is just what a run without the shop would try.

@@ -2,23 +2,21 @@ import ../samples { model_of }
 import ../shop
 import ../stock
 import ../validity
+import ./choice { best_of, choose, tries }
 
-fn best_rank(layers: Str, box: Str, seller: Shop, budget: Price?, work: Int) -> Rank {
+// A budget gets only the search that's made within it, so that no other can cover for that one.
+fn best_score(layers: Str, box: Str, seller: Shop, budget: Price?, work: Int) -> Score {
   (model, held) = (model_of(layers), stock.parse(box))
   grid = Grid(model)
-  bricks = Job {
-    model,
-    grid,
-    stock: held,
-    shop: seller,
-    budget,
-    seed: 1,
-    work,
-    polish_work: work / 50,
-  }.ranked_plans(none)[0]
+  job = Job { model, grid, stock: held, shop: seller, seed: 1, work, polish_work: work / 50 }
+  bricks = if budget is none {
+    choose(job, none, held, seller, none)
+  } else {
+    copy best_of(tries(job, none, budget), budget).bricks
+  }
 
   expect validity.are_valid(bricks, model, seller.added_to(held))
-  rank(bricks, held, seller, budget)
+  Score(bricks, held, seller)
 }
 
 // The loose cubes, the total and the number of bricks bought.
@@ -30,7 +28,7 @@ fn outcome(
   work: Int = 20_000,
   postage: Price = 0,
 ) -> Text {
-  found = best_rank(layers, box, Shop { ..shop.parse(prices), postage }, budget, work)
+  found = best_score(layers, box, Shop { ..shop.parse(prices), postage }, budget, work)
   "{found.loose_cubes} loose, {found.bricks_bought} for {found.total}"
 }
 
@@ -128,6 +126,6 @@ test "with no budget, no box leaves more cubes loose than an empty one" (seed: I
   }
 
   (seller, work) = (shop.parse(prices), rng.between(100, 400))
-  expect best_rank(layers, box, seller, none, work).loose_cubes
-    <= best_rank(layers, "", seller, none, work).loose_cubes
+  expect best_score(layers, box, seller, none, work).loose_cubes
+    <= best_score(layers, "", seller, none, work).loose_cubes
 }
