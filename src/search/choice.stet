@@ -5,6 +5,7 @@ import ../shop { Amount, Price, Shop }
 import ../stock { Stock }
 import ./bill { Spending }
 import ./layout { Layout }
+import ./shares { Share }
 import ./shopping { Candidate, Job }
 import ./state { Search }
 import ./survey { has_seams }
@@ -42,8 +43,7 @@ pub fn tries(job: Job, own: Layout?, budget: Price?) -> List<Candidate> {
   has_own_plan = own is some(layout) and layout.supply.overdraft == 0
   if has_own_plan and candidates[0].is_settled { return candidates }
 
-  // The try without the shop takes much of the time, and then it gives the rest a head start.
-  work = if own is none { job.work } else { job.work / 2 }
+  work = if own is none { job.work } else { Share.after_own_try.of(job.work) }
   var search = job.start(own?.laid_pieces() else [])
   if not has_own_plan {
     job.pay_little(edit search, work, budget)
@@ -71,13 +71,24 @@ fn buy_joins(
   loop {
     job.join_within(edit search, allowance, work)
     candidates.append(job.finish(edit search))
-    if search.work_done >= work * 3 / 2 and not job.is_over_budget(search.layout, budget) { return }
+    if is_out_of_work(job, search, work, budget) { return }
 
-    best = best_of(candidates, budget).score
-    is_held_back = candidates.any(other => best.is_looser_than(other.score))
-    total: Amount = if is_held_back and budget is some(most) { most } else { best.total - 0.01 }
-    if total < 0 or job.allowance_for(total) < cheapest.supply.spent() { return }
+    total = next_total(candidates, budget)
+    if not job.can_pay_for(cheapest, total) { return }
     allowance = job.allowance_for(total)
     search.layout = cheapest
   }
+}
+
+// A round that ends over the budget is never the last for lack of work.
+fn is_out_of_work(job: Job, search: Search, work: Int, budget: Price?) -> Bool {
+  search.work_done >= Share.all_rounds.of(work) and not job.is_over_budget(search.layout, budget)
+}
+
+// What the next round may spend. That's the whole budget if it rules out a less loose try, and
+// otherwise a cent less than the best try, which is below zero if that one is free.
+fn next_total(candidates: [Candidate], budget: Price?) -> Amount {
+  best = best_of(candidates, budget).score
+  is_held_back = candidates.any(other => best.is_looser_than(other.score))
+  if is_held_back and budget is some(most) { most } else { best.total - 0.01 }
 }

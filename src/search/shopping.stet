@@ -19,6 +19,7 @@ import ./looseness { total_looseness }
 import ./paint
 import ./polish { polish }
 import ./retile { retile_overdrawn }
+import ./shares { Share }
 import ./state { Search }
 import ./supply { Need, Supply }
 import ./survey { has_seams }
@@ -50,7 +51,7 @@ pub fn Job.adopt(self, pieces: [Piece]) -> List<Candidate> {
   untouched = @judge(search.layout)
   if search.layout.supply.overdraft > 0 { return [untouched] }
 
-  economize(edit search, @grid, @work / 6, :keep_attached)
+  economize(edit search, @grid, Share.patience.of(@work), :keep_attached)
   var candidates = @finish(edit search)
   candidates.push(untouched)
   candidates
@@ -64,7 +65,11 @@ pub fn Job.judge(self, layout: Layout) -> Candidate {
 }
 
 pub fn Job.is_over_budget(self, layout: Layout, budget: Price?) -> Bool {
-  budget is some(most) and layout.supply.spent() > @allowance_for(most)
+  budget is some(most) and not @can_pay_for(layout, most)
+}
+
+pub fn Job.can_pay_for(self, layout: Layout, total: Amount) -> Bool {
+  total >= 0 and layout.supply.spent() <= @allowance_for(total)
 }
 
 // The most that the bricks may come to, since a layout's bill leaves out the postage. A total that
@@ -95,7 +100,7 @@ pub fn Job.pay_little(self, edit search: Search, work: Int, budget: Price?) {
 
   @economize_from_several_starts(edit search, work, budget)
   search.within(search.layout.supply.spent(), (edit capped) => {
-    attach_sections(edit capped, @grid, work / 8)
+    attach_sections(edit capped, @grid, Share.attaching.of(work))
     chase_ends(edit capped, @grid, work)
   })
 }
@@ -106,11 +111,11 @@ fn Job.economize_from_several_starts(self, edit search: Search, work: Int, budge
   started = search.work_done
   var cheapest = copy search.layout
   loop {
-    cover_cheaply(edit search, @grid, work / 20)
-    economize(edit search, @grid, work / 6, :may_loosen)
+    cover_cheaply(edit search, @grid, Share.covering.of(work))
+    economize(edit search, @grid, Share.patience.of(work), :may_loosen)
     if search.layout.supply.spent() < cheapest.supply.spent() { cheapest = copy search.layout }
-    limit = started + (if @is_over_budget(cheapest, budget) { work } else { work / 2 })
-    if search.work_done >= limit or cheapest.supply.spent().bricks_bought == 0 { break }
+    share = if @is_over_budget(cheapest, budget) { work } else { Share.fresh_starts.of(work) }
+    if search.work_done >= started + share or cheapest.supply.spent().bricks_bought == 0 { break }
     for piece in search.layout.laid_pieces() { search.layout.lift(@grid, piece) }
     cover_layers(edit search.layout, @grid, edit search.rng)
   }
@@ -135,7 +140,7 @@ pub fn Job.join_within(self, edit search: Search, allowance: Spending?, work: In
   @join_and_trim(edit search, allowance, work)
   while has_seams(search.layout, @grid) {
     before = total_looseness(search.layout, @grid)
-    @join_and_trim(edit search, allowance, work / 2)
+    @join_and_trim(edit search, allowance, Share.later_pass.of(work))
     if 10 * (before - total_looseness(search.layout, @grid)) < before { return }
   }
 }
@@ -143,9 +148,9 @@ pub fn Job.join_within(self, edit search: Search, allowance: Spending?, work: In
 fn Job.join_and_trim(self, edit search: Search, allowance: Spending?, work: Int) {
   search.layout.supply.set_thrift(low_thrift)
   search.within(allowance, (edit capped) => {
-    attach_sections(edit capped, @grid, work / 8)
-    chase_ends(edit capped, @grid, work / 2)
+    attach_sections(edit capped, @grid, Share.attaching.of(work))
+    chase_ends(edit capped, @grid, Share.chasing.of(work))
   })
 
-  economize(edit search, @grid, work / 16, :keep_attached)
+  economize(edit search, @grid, Share.trimming.of(work), :keep_attached)
 }
