@@ -65,3 +65,19 @@ test "a word can be in a color's name just when it can't be a size, unless a com
     }
   }
 }
+
+test "several mistakes on one line are named in a set order" {
+  (line, words) = each(
+    ("many 2x4 #ff0000", "can't hold a #"),
+    ("many 2x4 red, 3 1x2 blue", "expected a count first"),
+    ("2 1x4 r\u{1b}ed @ 0.10, 3 1x2 blue,", "1x2 is a second size"),
+    ("2 1x4 r\u{1b}ed @ 0.10,", "control character"),
+    ("2 1x4 red @ 0.10,", "can't hold an @"),
+  )
+  _ = parse(line) catch mistake {
+    expect mistake.message.contains(words)
+    return
+  }
+
+  expect false
+}
