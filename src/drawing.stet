@@ -1,4 +1,5 @@
 // Reads a model file, which names a letter for each color and then draws the layers, bottom first.
+import ./color_name { ColorLine, has_no_leftovers }
 import ./model { Color, Model, Spot }
 import ./syntax { Line, Mistake }
 
@@ -6,11 +7,11 @@ pub data Drawing { model: Model, palette: Map<Char, Color> }
 
 pub fn parse(file: Str) -> Drawing {
   claim if succeeds {
-    every _, color in result.palette { syntax.is_bare(color) }
+    every _, color in result.palette { has_no_leftovers(color) }
   }
 
   claim if succeeds {
-    every _, color in result.model.cubes { syntax.is_bare(color) }
+    every _, color in result.model.cubes { has_no_leftovers(color) }
   }
 
   var palette = Map<Char, Color>(), layers = List<List<Line>>()
@@ -59,8 +60,7 @@ fn define(edit palette: Map<Char, Color>, line: Line, symbol: Str, name: Str) {
 
   letter = Char(symbol[0])
   if palette.has(letter) { fail line.mistake("{letter} already stands for a color") }
-  line.refuse_hash_in_name()
-  palette[letter] = line.color(name)
+  palette[letter] = ColorLine(line).color(name, :cube)
 }
 
 // A blank line between two rows could mean an empty row or a new layer, so it's refused.

@@ -2,7 +2,7 @@
 
 part proofs/model
 
-// A color's name, in the one spelling that both files are read into.
+// A color's name, in the one spelling that the model, the stock and the shop are read into.
 pub type Color = Text
 
 // A place for a cube. Layers count up from the bottom, and all three numbers start at 0.

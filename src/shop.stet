@@ -1,5 +1,6 @@
 // A seller's price list, and its file.
 import unicode
+import ./color_name { has_no_leftovers }
 import ./stock { Count, Kind, Stock }
 import ./syntax { Line }
 
@@ -45,7 +46,7 @@ pub spec fn is_sum(both: Stock, stock: Stock, shop: Shop) -> Bool {
 // Reads lines such as "40 2x4 red @ 0.12". Lines for the same kind and price add up.
 pub fn parse(file: Str) -> Shop {
   claim if succeeds {
-    every lot in result.lots { syntax.is_bare(lot.kind.color) }
+    every lot in result.lots { has_no_leftovers(lot.kind.color) }
   }
 
   var counts = Map<(Kind, Price), Count>()

@@ -1,5 +1,6 @@
 // The box of bricks, and the file that lists them.
 import unicode
+import ./color_name { ColorLine, has_no_leftovers }
 import ./model { Color }
 import ./syntax { Line }
 
@@ -24,7 +25,7 @@ pub fn Stock.count(self, kind: Kind) -> Count { @counts.get(kind) else 0 }
 // Reads lines such as "12 2x4 light gray". Lines for the same kind add up.
 pub fn parse(file: Str) -> Stock {
   claim if succeeds {
-    every kind, _ in result.counts { syntax.is_bare(kind.color) }
+    every kind, _ in result.counts { has_no_leftovers(kind.color) }
   }
 
   var counts = Map<Kind, Count>()
@@ -40,20 +41,15 @@ pub fn parse(file: Str) -> Stock {
 pub fn parse_line(line: Line) -> (Kind, Count)? {
   words = unicode.words(line.text)
   if words.is_empty() { return none }
-  line.refuse_hash_in_name()
+  color_line = ColorLine(line)
   if words.size < 3 {
     fail line.mistake("expected a count, a size and a color, as in 12 2x4 red")
   }
 
   count = whole_number(words[0]) else fail line.mistake("expected a count first, such as 12")
   shape = parse_shape(words[1]) else fail line.mistake("expected a size second, such as 2x4")
-  typed = words[2..].join(" ")
-  name = syntax.spelling(typed)
-  if unicode.words(name).first_where(word => parse_shape(word) is not none) is some(size) {
-    fail line.mistake("{size} is a second size, and each kind of brick needs its own line")
-  }
-
-  (Kind { color: line.color(typed), shape }, count)
+  color = color_line.color(words[2..].join(" "), :brick)
+  (Kind { color, shape }, count)
 }
 
 pub fn add_count(edit total: Count, count: Count, line: Line) {
@@ -62,7 +58,7 @@ pub fn add_count(edit total: Count, count: Count, line: Line) {
 
 fn whole_number(digits: Str) -> Count? { Count.of(try digits.parse_digits(10)) }
 
-fn parse_shape(word: Str) -> Shape? {
+pub fn parse_shape(word: Str) -> Shape? {
   lowered = word.lower_ascii()
   (first, second) = lowered.cut('x')
   Shape(try Side.of(try whole_number(first)), try Side.of(try whole_number(try second)))
