@@ -1,4 +1,4 @@
-import ./samples { brick_at, model_of }
+import ./samples { brick_at, model_of, red_block }
 import ./shop
 import ./stock { Shape }
 
@@ -98,11 +98,6 @@ test "a hidden brick takes the color that has the most to spare" {
 test "a hidden brick that's lacking is listed in a color of the model" {
   one_more = Map.of_pairs([(Kind { color: "red", shape: Shape(1, 1) }, 1)])
   expect refusal(block, "0 1x1 gray\n26 1x1 red\n1 4x4 pink") == :not_found(one_more)
-}
-
-fn red_block(layers: Int, rows: Int, columns: Int) -> Text {
-  layer = "{"R".repeat(columns)} ".repeat(rows)
-  "{layer}/".repeat(layers)
 }
 
 test "a plain block is planned from a box of one brick" {

@@ -1,13 +1,9 @@
 import random
 import ../samples { model_of }
 import ../stock
-import ./fixtures { covered }
+import ./fixtures { covered, section_count }
 import ./state { Trial }
 import ./supply { Need, Supply }
-
-fn section_count(layout: Layout, grid: Grid) -> Int {
-  Set.of(survey(layout, grid).labels(grid.cubes.size)).size
-}
 
 // The number of sections before and after the retries.
 fn retried(layers: Str, box: Str) -> (Int, Int) {

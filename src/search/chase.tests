@@ -1,7 +1,7 @@
 import random
+import ../samples { random_layers }
 import ./attach { attach_sections }
-import ./fixtures { covered }
-import ./layout { Layout }
+import ./fixtures { covered, section_count }
 import ./survey { survey }
 
 const plenty = "999 2x4 red\n999 2x2 red"
@@ -10,10 +10,6 @@ const plenty = "999 2x4 red\n999 2x2 red"
 fn base(outline: Str) -> Text {
   layer = outline.words().map(row => "{row.replace("R", "RR").replace(".", "..")} ".repeat(2))
   "{layer.join("")}/".repeat(2)
-}
-
-fn section_count(layout: Layout, grid: Grid) -> Int {
-  measure(layout, grid, layout.laid_pieces()).sections
 }
 
 test "a base is joined into one chain, whatever the seed" (seed: Int) {
@@ -56,8 +52,8 @@ test "no work is spent where there's no seam" {
 test "chasing stays in stock, and changes the layout only to make it less loose" (seed: Int) {
   set_time_limit(120s)
   var rng = random.new(seed)
-  rows = List.filled_by(4, _ => List.filled_by(4, _ => ["R", "R", "R", "."][rng.below(4)]).join(""))
-  (grid, layout) = covered(base("R{rows.join(" ")}"), "{rng.below(16)} 2x4 red\n99 2x2 red")
+  outline = "R" + random_layers((1, 4, 4), "RRR.", edit rng).trim_suffix("/")
+  (grid, layout) = covered(base(outline), "{rng.below(16)} 2x4 red\n99 2x2 red")
   var search = Search { layout, rng }
   attach_sections(edit search, grid, 400)
   before = copy search.layout

@@ -1,5 +1,5 @@
 import random
-import ../samples { model_of }
+import ../samples { model_of, random_layers }
 import ../shop
 import ../stock
 import ./cover { cover_layers }
@@ -9,12 +9,10 @@ import ./supply { Supply }
 
 test "economizing never raises the bill, and with care it never loosens the layout" (seed: u16) {
   set_time_limit(120s)
-  var rng = random.new(seed), layers = "", box = "", prices = "99 1x1 red @ 9\n"
-  for row in 1..=9 {
-    for _ in 0..4 { layers.push("RRRR."[rng.below(5)]) }
-    layers.add(if row % 3 == 0 { "R/" } else { " " })
-  }
+  var rng = random.new(seed), box = "", prices = "99 1x1 red @ 9\n"
 
+  // Each layer ends in one more cube, so that none is empty.
+  layers = random_layers((3, 3, 4), "RRRR.", edit rng).replace("/", "R/")
   for size in ["1x1", "1x2", "1x3", "2x2"] {
     box.add("{rng.below(4)} {size} red\n")
     prices.add("{rng.below(9)} {size} red @ {rng.below(20)}\n")

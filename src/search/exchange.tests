@@ -1,5 +1,5 @@
 import random
-import ../samples { model_of }
+import ../samples { model_of, random_layers }
 import ../stock
 import ../validity
 import ./fixtures { covered, piece_sizes }
@@ -31,15 +31,8 @@ test "an exchange is refused if a piece would stick out, mix colors or be out of
 }
 
 test "exchanges keep the plan valid, and every cube in its section" (seed: Int) {
-  var rng = random.new(seed), layers = "R"
-  for cube in 1..27 {
-    if cube % 3 == 0 {
-      layers.add(if cube % 9 == 0 { "/" } else { " " })
-    }
-
-    layers.push("RRRRRRRRB."[rng.below(10)])
-  }
-
+  var rng = random.new(seed)
+  layers = random_layers((3, 3, 3), "RRRRRRRRB.", edit rng, start: "R")
   box = "3 2x2 red\n9 1x2 red\n1 1x2 blue\n27 1x1 red\n27 1x1 blue"
   (grid, layout) = covered(layers, box)
   sections = survey(layout, grid).labels(grid.cubes.size)

@@ -1,10 +1,12 @@
 // Sets up a search for the other tests.
 import random
 import ../samples { model_of }
+import ../sections
 import ../stock
 import ./cover { cover_layers }
 import ./grid { Grid }
 import ./layout { Layout }
+import ./paint
 import ./supply { Supply }
 
 pub fn covered(layers: Str, box: Str) -> (Grid, Layout) {
@@ -16,4 +18,9 @@ pub fn covered(layers: Str, box: Str) -> (Grid, Layout) {
 
 pub fn piece_sizes(layout: Layout) -> List<Int> {
   layout.pieces.filter_map(piece => piece?.studs())
+}
+
+// Counts by the proved code, since the search's own two ways of counting are under test.
+pub fn section_count(layout: Layout, grid: Grid) -> Int {
+  sections.split(paint.bricks_of(layout, grid, stock.parse(""))).size
 }

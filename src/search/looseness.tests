@@ -1,4 +1,5 @@
 import random
+import ../samples { random_layers }
 import ../sections
 import ../stock
 import ./fixtures { covered }
@@ -7,15 +8,8 @@ import ./paint
 const box = "999 1x1 red\n999 1x2 red\n999 1x1 blue"
 
 test "measuring every piece agrees with the proved sections" (seed: u16) {
-  var rng = random.new(seed), layers = "R"
-  for cube in 1..48 {
-    if cube % 4 == 0 {
-      layers.add(if cube % 12 == 0 { "/" } else { " " })
-    }
-
-    layers.push("RRRB."[rng.below(5)])
-  }
-
+  var rng = random.new(seed)
+  layers = random_layers((4, 3, 4), "RRRB.", edit rng, start: "R")
   (grid, layout) = covered(layers, box)
   groups = sections.split(paint.bricks_of(layout, grid, stock.parse(box)))
   expect measure(layout, grid, layout.laid_pieces()).sections == groups.size

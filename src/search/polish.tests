@@ -1,5 +1,5 @@
 import random
-import ../samples { model_of }
+import ../samples { model_of, random_layers }
 import ../stock
 import ./attach { attach_sections }
 import ./fixtures { covered, piece_sizes }
@@ -40,17 +40,14 @@ test "a brick that isn't in stock isn't used, however much it would gain" {
   expect search.layout.pieces == layout.pieces
 }
 
+fn random_model(edit rng: random.Rng) -> Text {
+  random_layers((4, 3, 5), "RRRRB.", edit rng, start: "R")
+}
+
 // The larger bricks are scarce, so many moves overdraw the stock.
 fn expect_no_stage_to_lose(seed: Int) {
-  var rng = random.new(seed), layers = "R"
-  for cube in 1..60 {
-    if cube % 5 == 0 {
-      layers.add(if cube % 15 == 0 { "/" } else { " " })
-    }
-
-    layers.push("RRRRB."[rng.below(6)])
-  }
-
+  var rng = random.new(seed)
+  layers = random_model(edit rng)
   (grid, layout) =
     covered(layers, "4 2x2 red\n4 1x3 red\n6 1x2 red\n2 1x2 blue\n60 1x1 red\n60 1x1 blue")
   var search = Search { layout, rng }
@@ -74,5 +71,12 @@ test "attaching and polishing stay in stock, and never leave the layout looser" 
 
 // With these seeds, a move enlarges one loose section by cutting the others into more.
 test "growing a loose section doesn't pay for a new one" {
-  expect_no_stage_to_lose(each(11888, 13944, 14290))
+  (seed, once_failed) = each(
+    (11888, "RRRRR R.BBR BRRRR/RRRRR RR... R..RB/RRR.. RRBBB B.RRR/RRRRR RBB.R BRR.R/"),
+    (13944, "RRBBR RRRRR RRRBB/...R. R.BBR BRRR./B.BRR R..RB .B..B/RRRRR RR.RR BRBRR/"),
+    (14290, "R.B.R RR.RR RRBRR/RR.RR R.R.R .R..R/.B..B R.R.. RBRRR/.R.RB RR.RB RR.RR/"),
+  )
+  var rng = random.new(seed)
+  expect random_model(edit rng) == once_failed
+  expect_no_stage_to_lose(seed)
 }

@@ -1,4 +1,4 @@
-import ../samples { model_of }
+import ../samples { model_of, red_block }
 import ../stock
 import ../validity
 import ./fixtures { covered }
@@ -19,8 +19,6 @@ fn is_mended(layers: Str, box: Str, work: Int = 30_000) -> Bool {
   overdraft == 0
 }
 
-fn rectangle(rows: Int, columns: Int) -> Text { "{"R".repeat(columns)} ".repeat(rows) }
-
 // The theorem of de Bruijn and Klarner says which rectangles those are.
 test "every rectangle that one kind of brick can fill is filled" {
   set_time_limit(120s)
@@ -31,7 +29,7 @@ test "every rectangle that one kind of brick can fill is filled" {
   for rows in sides {
     for columns in sides {
       if [a, b].all(length => rows % length == 0 or columns % length == 0) {
-        expect is_mended(rectangle(rows, columns), "999 {a}x{b} red")
+        expect is_mended(red_block(1, rows, columns), "999 {a}x{b} red")
       }
     }
   }

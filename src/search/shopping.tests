@@ -1,4 +1,4 @@
-import ../samples { model_of }
+import ../samples { model_of, random_layers }
 import ../shop
 import ../stock
 import ../validity
@@ -103,19 +103,11 @@ test "with a 1x1 on sale for every cube, there's a plan however little work is d
 // So little work leaves a small model as unfinished as the usual work does a large one.
 test "with no budget, no box leaves more cubes loose than an empty one" (seed: Int) {
   set_time_limit(120s)
-  var rng = random.new(seed), layers = "R", box = ""
+  var rng = random.new(seed), box = ""
   var prices = "999 1x1 red @ 0.05\n999 1x1 blue @ 0.05\n"
-  (height, rows, columns) = (rng.between(1, 4), rng.between(1, 6), rng.between(2, 6))
+  sides = (rng.between(1, 4), rng.between(1, 6), rng.between(2, 6))
   marks = ["R", "RRRRR.", "RRRRRRB."][rng.below(3)]
-  for _ in 0..height {
-    for _ in 0..rows {
-      for _ in 0..columns { layers.push(marks[rng.below(marks.size)]) }
-      layers.add(" ")
-    }
-
-    layers.add("/")
-  }
-
+  layers = "R" + random_layers(sides, marks, edit rng)
   for size in ["1x1", "1x2", "1x3", "2x2", "2x4"] {
     for color in ["red", "blue"] {
       if rng.chance(0.5) { box.add("{rng.below(60)} {size} {color}\n") }
