@@ -27,6 +27,82 @@ fn refused(message: Str) -> CommandResult {
   CommandResult { exit_code: 2, stderr: "bricks: {message}\n" }
 }
 
+const legend =
+  "Layers are seen from above. A · is a bare stud of the layer below, and a ! marks a loose brick."
+
+const post = "R = red\n---\nRR\n---\nRR\n---\nRR\n---\nRR\n"
+const post_prices = "5 1x2 red @ 0.10\n2 1x2 red @ 0.04\n20 1x1 red @ 0.06\n"
+
+// What's printed for a post of 1x2s. A run with no shop has no shopping list.
+fn post_plan(owned: Int, list: Str?, height: Int = 4, color: Str = "red") -> CommandResult {
+  layers = List.filled_by(height, index => """
+    Layer {index + 1} of {height}: 1 of 1x2 {color}
+          1   2
+        ┌───────┐
+      1 │ R   R │
+        └───────┘
+    """)
+  to_buy = if list is some(lines) { "{lines}\n\n" } else { "" }
+  stdout = """
+    Colors: R = {color}
+    {legend}
+
+    {layers.join("\n\n")}
+
+    Bricks used: {height}
+      used  in stock  brick
+         {height}         {owned}  1x2 {color}
+
+    {to_buy}Loose sections: none
+
+    """
+  CommandResult { exit_code: 0, stdout }
+}
+
+// An arch that only holds together if a 1x4 is bought.
+fn arch(prices: Str) -> Files {
+  Files { model: "R = red\n---\nR..R\n---\nRRRR\n", stock: "2 1x1 red\n2 1x2 red\n", shop: prices }
+}
+
+fn joined_arch(list: Str) -> CommandResult {
+  stdout = """
+    Colors: R = red
+    {legend}
+
+    Layer 1 of 2: 2 of 1x1 red
+          1   2   3   4
+        ┌───┐       ┌───┐
+      1 │ R │       │ R │
+        └───┘       └───┘
+
+    Layer 2 of 2: 1 of 1x4 red
+          1   2   3   4
+        ┌───────────────┐
+      1 │ R   R   R   R │
+        └───────────────┘
+
+    Bricks used: 3
+      used  in stock  brick
+         2         2  1x1 red
+         1         0  1x4 red
+
+    {list}
+
+    Loose sections: none
+
+    """
+  CommandResult { exit_code: 0, stdout }
+}
+
+fn over_budget(lowest_total: Str) -> CommandResult {
+  stderr = """
+    bricks: no plan was found that isn't over the budget, and the lowest total was {lowest_total}
+    bricks: a cheaper plan may still exist: try a higher --effort or another --seed
+
+    """
+  CommandResult { exit_code: 3, stderr }
+}
+
 test "a model that holds together exits with 0" with scenarios {
   files = Files { model: drawn("RRR\n---\nRRR"), stock: "2 1x2 red\n2 1x1 red" }
   result = files.run()
@@ -189,67 +265,12 @@ test "two kinds of brick on one line are refused" with scenarios {
 test "files that only come close to a slip are planned" with scenarios {
   model = "#a post\nR = gray 2 # not #1\n------\nRR #foot\n--- RR\nRR\n--- z = 2\nRR\n---#top\nRR\n"
   box = "#my box\n3 1x2 gray 2 # and 1 2x4 lost\n2 1x2 gray 2 #\n"
-  layers = List.filled_by(4, index => """
-    Layer {index + 1} of 4: 1 of 1x2 gray 2
-          1   2
-        ┌───────┐
-      1 │ R   R │
-        └───────┘
-    """)
-  stdout = """
-    Colors: R = gray 2
-    Layers are seen from above. A · is a bare stud of the layer below, and a ! marks a loose brick.
-
-    {layers.join("\n\n")}
-
-    Bricks used: 4
-      used  in stock  brick
-         4         5  1x2 gray 2
-
-    Loose sections: none
-
-    """
-  expect Files { model, stock: box }.run() == CommandResult { exit_code: 0, stdout }
+  expect Files { model, stock: box }.run() == post_plan(owned: 5, list: none, color: "gray 2")
 }
 
-const legend =
-  "Layers are seen from above. A · is a bare stud of the layer below, and a ! marks a loose brick."
-
 test "a brick that holds the model together is bought, with all of the budget" with scenarios {
-  stdout = """
-    Colors: R = red
-    {legend}
-
-    Layer 1 of 2: 2 of 1x1 red
-          1   2   3   4
-        ┌───┐       ┌───┐
-      1 │ R │       │ R │
-        └───┘       └───┘
-
-    Layer 2 of 2: 1 of 1x4 red
-          1   2   3   4
-        ┌───────────────┐
-      1 │ R   R   R   R │
-        └───────────────┘
-
-    Bricks used: 3
-      used  in stock  brick
-         2         2  1x1 red
-         1         0  1x4 red
-
-    Bricks to buy: 1, for 0.20
-      1 1x4 red @ 0.20
-
-    Loose sections: none
-
-    """
-  files = Files {
-    model: "R = red\n---\nR..R\n---\nRRRR\n",
-    stock: "2 1x1 red\n2 1x2 red\n",
-    shop: "5 1x4 red @ 0.20\n9 1x1 red @ 0.01\n",
-  }
-
-  expect files.run("--budget 0.2") == CommandResult { exit_code: 0, stdout }
+  files = arch("5 1x4 red @ 0.20\n9 1x1 red @ 0.01\n")
+  expect files.run("--budget 0.2") == joined_arch("Bricks to buy: 1, for 0.20\n  1 1x4 red @ 0.20")
 }
 
 test "a plan stays loose if the brick that would hold it is over the budget" with scenarios {
@@ -280,62 +301,19 @@ test "a plan stays loose if the brick that would hold it is over the budget" wit
       2 bricks (3 cubes) from layer 1, row 1, column 4
 
     """
-  files = Files {
-    model: "R = red\n---\nR..R\n---\nRRRR\n",
-    stock: "2 1x1 red\n2 1x2 red\n",
-    shop: "5 1x4 red @ 0.20\n9 1x1 red @ 0.01\n",
-  }
-
+  files = arch("5 1x4 red @ 0.20\n9 1x1 red @ 0.01\n")
   expect files.run("--budget 0.19") == CommandResult { exit_code: 1, stdout }
 }
 
 test "a kind is bought from its cheapest line first" with scenarios {
-  stdout = """
-    Colors: R = red
-    {legend}
-
-    Layer 1 of 4: 1 of 1x2 red
-          1   2
-        ┌───────┐
-      1 │ R   R │
-        └───────┘
-
-    Layer 2 of 4: 1 of 1x2 red
-          1   2
-        ┌───────┐
-      1 │ R   R │
-        └───────┘
-
-    Layer 3 of 4: 1 of 1x2 red
-          1   2
-        ┌───────┐
-      1 │ R   R │
-        └───────┘
-
-    Layer 4 of 4: 1 of 1x2 red
-          1   2
-        ┌───────┐
-      1 │ R   R │
-        └───────┘
-
-    Bricks used: 4
-      used  in stock  brick
-         4         1  1x2 red
-
+  prices = "# a seller's list\n5 2x1 Red @ 0.1\n1 1x2 red@0.04 # was @ 0.09\n20 1x1 red @ 0.06\n1 1x2 red @ 0.04\n"
+  list = """
     Bricks to buy: 3, for 0.18
       2 1x2 red @ 0.04
       1 1x2 red @ 0.10
-
-    Loose sections: none
-
     """
-  files = Files {
-    model: "R = red\n---\nRR\n---\nRR\n---\nRR\n---\nRR\n",
-    stock: "1 1x2 red\n",
-    shop: "# a seller's list\n5 2x1 Red @ 0.1\n1 1x2 red@0.04 # was @ 0.09\n20 1x1 red @ 0.06\n1 1x2 red @ 0.04\n",
-  }
-
-  expect files.run() == CommandResult { exit_code: 0, stdout }
+  expect Files { model: post, stock: "1 1x2 red\n", shop: prices }.run()
+    == post_plan(owned: 1, list: list)
 }
 
 test "a hidden brick is bought in the cheapest color" with scenarios {
@@ -432,8 +410,6 @@ test "a low total comes before few bricks" with scenarios {
   expect files.run() == CommandResult { exit_code: 0, stdout }
 }
 
-const post = "R = red\n---\nRR\n---\nRR\n---\nRR\n---\nRR\n"
-
 test "too few studs are counted over both files, whatever the budget" with scenarios {
   stderr = "bricks: the stock and the shop are too small: the model has 8 visible red cubes, and there are only bricks for 6\n"
   files = Files { model: post, stock: "1 1x2 red\n", shop: "2 1x2 red @ 0.04\n9 1x2 blue @ 0.01\n" }
@@ -441,13 +417,8 @@ test "too few studs are counted over both files, whatever the budget" with scena
 }
 
 test "if every plan is over the budget, the lowest total is given" with scenarios {
-  stderr = """
-    bricks: no plan was found that isn't over the budget, and the lowest total was 0.18
-    bricks: a cheaper plan may still exist: try a higher --effort or another --seed
-
-    """
   files = Files { model: post, stock: "1 1x2 red\n", shop: "5 1x2 red @ 0.10\n2 1x2 red @ 0.04\n" }
-  expect files.run("--budget 0.17") == CommandResult { exit_code: 3, stderr }
+  expect files.run("--budget 0.17") == over_budget("0.18")
 }
 
 test "a bad line of the shop is named, even if there's nothing to buy" with scenarios {
@@ -478,118 +449,50 @@ test "an empty shop is still a shop" with scenarios {
   expect (result.stdout + result.stderr).contains(words)
 }
 
-const post_prices = "5 1x2 red @ 0.10\n2 1x2 red @ 0.04\n20 1x1 red @ 0.06\n"
-
-// Plans a post of 1x2s, and expects all of its plan, with this shopping list.
-fn expect_post(height: Int, owned: Int, prices: Str, options: Str, list: Str) {
-  layers = List.filled_by(height, index => """
-    Layer {index + 1} of {height}: 1 of 1x2 red
-          1   2
-        ┌───────┐
-      1 │ A   A │
-        └───────┘
-    """)
-  stdout = """
-    Colors: A = red
-    {legend}
-
-    {layers.join("\n\n")}
-
-    Bricks used: {height}
-      used  in stock  brick
-         {height}         {owned}  1x2 red
-
-    {list}
-
-    Loose sections: none
-
-    """
-  files = Files {
-    model: "A = red\n" + "---\nAA\n".repeat(height),
-    stock: "{owned} 1x2 red\n",
-    shop: prices,
-  }
-
-  expect files.run(options) == CommandResult { exit_code: 0, stdout }
-}
-
 test "postage is listed last, and is part of the total" with scenarios {
-  expect_post(
-    4,
-    1,
-    post_prices,
-    "--postage 3.5 {each("", "--budget 3.68")}",
+  files = Files { model: post, stock: "1 1x2 red\n", shop: post_prices }
+  list = """
+    Bricks to buy: 3, for 3.68
+      2 1x2 red @ 0.04
+      1 1x2 red @ 0.10
+      postage 3.50
     """
-      Bricks to buy: 3, for 3.68
-        2 1x2 red @ 0.04
-        1 1x2 red @ 0.10
-        postage 3.50
-      """,
-  )
+  expect files.run("--postage 3.5 {each("", "--budget 3.68")}") == post_plan(owned: 1, list: list)
 }
 
 test "with nothing to buy there's no postage, so any budget will do" with scenarios {
-  expect_post(4, 4, post_prices, "--postage 3.50 {each("", "--budget 0")}", "Bricks to buy: none")
+  files = Files { model: post, stock: "4 1x2 red\n", shop: post_prices }
+  expect files.run("--postage 3.50 {each("", "--budget 0")}")
+    == post_plan(owned: 4, list: "Bricks to buy: none")
 }
 
 test "a postage of 0 is the same as none" with scenarios {
-  expect_post(4, 1, post_prices, each("--postage 0", "--postage 0.00", ""), """
+  files = Files { model: post, stock: "1 1x2 red\n", shop: post_prices }
+  list = """
     Bricks to buy: 3, for 0.18
       2 1x2 red @ 0.04
       1 1x2 red @ 0.10
-    """)
+    """
+  expect files.run(each("--postage 0", "--postage 0.00", "")) == post_plan(owned: 1, list: list)
 }
 
 test "postage is paid on a free brick" with scenarios {
-  expect_post(
-    2,
-    1,
-    "3 1x2 red @ 0.00\n",
-    "--postage 2",
+  files = Files { model: drawn("RR\n---\nRR\n"), stock: "1 1x2 red\n", shop: "3 1x2 red @ 0.00\n" }
+  list = """
+    Bricks to buy: 1, for 2.00
+      1 1x2 red @ 0.00
+      postage 2.00
     """
-      Bricks to buy: 1, for 2.00
-        1 1x2 red @ 0.00
-        postage 2.00
-      """,
-  )
+  expect files.run("--postage 2") == post_plan(owned: 1, list: list, height: 2)
 }
 
 test "a brick that leaves less loose is worth any postage" with scenarios {
-  stdout = """
-    Colors: A = red
-    {legend}
-
-    Layer 1 of 2: 2 of 1x1 red
-          1   2   3   4
-        ┌───┐       ┌───┐
-      1 │ A │       │ A │
-        └───┘       └───┘
-
-    Layer 2 of 2: 1 of 1x4 red
-          1   2   3   4
-        ┌───────────────┐
-      1 │ A   A   A   A │
-        └───────────────┘
-
-    Bricks used: 3
-      used  in stock  brick
-         2         2  1x1 red
-         1         0  1x4 red
-
+  list = """
     Bricks to buy: 1, for 1000000.15
       1 1x4 red @ 0.15
       postage 1000000.00
-
-    Loose sections: none
-
     """
-  files = Files {
-    model: "A = red\n---\nA..A\n---\nAAAA\n",
-    stock: "2 1x1 red\n2 1x2 red\n",
-    shop: "1 1x4 red @ 0.15\n",
-  }
-
-  expect files.run("--postage 1000000") == CommandResult { exit_code: 0, stdout }
+  expect arch("1 1x4 red @ 0.15\n").run("--postage 1000000") == joined_arch(list)
 }
 
 test "postage is paid once for several kinds, and on a loose plan too" with scenarios {
@@ -633,14 +536,9 @@ test "postage is paid once for several kinds, and on a loose plan too" with scen
 }
 
 test "a plan is refused if its postage takes it over the budget" with scenarios {
-  stderr = """
-    bricks: no plan was found that isn't over the budget, and the lowest total was 3.68
-    bricks: a cheaper plan may still exist: try a higher --effort or another --seed
-
-    """
-  options = "--postage 3.50 --budget {each("3.67", "3.50", "0.18", "0")}"
   files = Files { model: post, stock: "1 1x2 red\n", shop: post_prices }
-  expect files.run(options) == CommandResult { exit_code: 3, stderr }
+  expect files.run("--postage 3.50 --budget {each("3.67", "3.50", "0.18", "0")}")
+    == over_budget("3.68")
 }
 
 test "a bad postage exits with 2" with scenarios {
@@ -672,39 +570,14 @@ test "a price or a comma after a stock's color is refused, and nothing is bought
 }
 
 test "a shop's price, a comma inside a name and any comment are good" with scenarios {
-  stdout = """
-    Colors: R = red, dark
-    {legend}
-
-    Layer 1 of 2: 1 of 1x2 red, dark
-          1   2
-        ┌───────┐
-      1 │ R   R │
-        └───────┘
-
-    Layer 2 of 2: 1 of 1x2 red, dark
-          1   2
-        ┌───────┐
-      1 │ R   R │
-        └───────┘
-
-    Bricks used: 2
-      used  in stock  brick
-         2         1  1x2 red, dark
-
-    Bricks to buy: 1, for 0.10
-      1 1x2 red, dark @ 0.10
-
-    Loose sections: none
-
-    """
   files = Files {
     model: "R = red, dark # @ home,\n---\nRR\n---\nRR\n",
     stock: "1 1x2 red, dark # @ 0.04,\n",
     shop: "5 1x2 red, dark@0.10 # was @ 0.12,\n",
   }
 
-  expect files.run() == CommandResult { exit_code: 0, stdout }
+  list = "Bricks to buy: 1, for 0.10\n  1 1x2 red, dark @ 0.10"
+  expect files.run() == post_plan(owned: 1, list: list, height: 2, color: "red, dark")
 }
 
 test "a second shop is refused, and doesn't replace the first" with scenarios {
