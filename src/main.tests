@@ -1,6 +1,8 @@
 // These tests run the real main on a simulated machine.
 import server/scenarios { CommandResult, run_command, start_command, write_file }
 
+// Setting up a run
+
 // The files of a run, each named as its field is.
 data Files { model: Text, stock: Text, shop: Text? = none }
 
@@ -19,6 +21,8 @@ fn Files.run(self, options: Str = "") -> CommandResult {
   @with_machine(() => { result = run_command("model stock {shop_option} {options}") })
   result
 }
+
+// Models and results that several tests share
 
 // A model in red and blue, whose first row is on line 4.
 fn drawn(layers: Str) -> Text { "R = red\nB = blue\n---\n{layers}" }
@@ -103,6 +107,8 @@ fn over_budget(lowest_total: Str) -> CommandResult {
   CommandResult { exit_code: 3, stderr }
 }
 
+// Plans and their exit codes
+
 test "a model that holds together exits with 0" with scenarios {
   files = Files { model: drawn("RRR\n---\nRRR"), stock: "2 1x2 red\n2 1x1 red" }
   result = files.run()
@@ -125,24 +131,16 @@ test "several loose sections exit with 1 too" with scenarios {
   expect files.run().exit_code == 1
 }
 
-test "bad input is named, and exits with 2" with scenarios {
+test "a reader that goes away ends the tool with 141" with scenarios {
   files = Files { model: drawn("R"), stock: "1 1x1 red" }
   files.with_machine(() => {
-    write_file("empty", "")
-    write_file("binary", [u8(255)])
-    for (arguments, message) in [
-      ("model nowhere", "nowhere: no such file or folder"),
-      ("empty stock", "empty: the model has no cubes"),
-      ("binary stock", "binary: it isn't UTF-8 text"),
-      ("model model", "model:1: expected a count first, such as 12"),
-    ] {
-      expect run_command(arguments) == refused(message)
-    }
-
-    expect run_command("model").exit_code == 2
-    expect run_command("model stock --effort 0").exit_code == 2
+    process = start_command("model stock")
+    process.close_output()
+    expect process.wait_for_exit(1m) == 141
   })
 }
+
+// No plan
 
 test "a stock that's too small exits with 3, and prints no plan" with scenarios {
   files = Files { model: drawn("RRB"), stock: "1 1x1 red\n9 1x1 blue" }
@@ -171,38 +169,48 @@ test "a search that gives up doesn't blame the stock" with scenarios {
   expect files.run() == CommandResult { exit_code: 3, stderr }
 }
 
-test "--seed picks the plan, and is 1 by default" with scenarios {
-  files = Files {
-    model: drawn("RR\nRR\n---\nBB\nBB\n---\n".repeat(12)),
-    stock: "24 1x2 red\n12 2x2 blue",
-  }
-
-  usual = files.run()
-  other = files.run("--seed 2")
-  expect files.run("--seed 1") == usual
-  expect other.exit_code == 0 and other.stdout != usual.stdout
+test "too few studs are counted over both files, whatever the budget" with scenarios {
+  stderr = "bricks: the stock and the shop are too small: the model has 8 visible red cubes, and there are only bricks for 6\n"
+  files = Files { model: post, stock: "1 1x2 red\n", shop: "2 1x2 red @ 0.04\n9 1x2 blue @ 0.01\n" }
+  expect files.run(each("", "--budget 0")) == CommandResult { exit_code: 3, stderr }
 }
 
-fn bricks_used(result: CommandResult) -> Int {
-  count =
-    result.stdout.lines().filter_map(line => (try line.strip_prefix("Bricks used: ")).to_int())
-  count.first() else panic("a plan says how many bricks it uses")
-}
+// Reading the files
 
-// The usual effort isn't enough to polish every one of these layers.
-test "a higher --effort finds a plan with fewer bricks" with scenarios {
-  box = "300 1x6 blue\n999 1x4 red\n999 1x3 red\n999 1x1 red"
-  files = Files { model: drawn("BBBBBB\n---\nRRRRRR\n---\n".repeat(300)), stock: box }
-  expect bricks_used(files.run("--effort 2")) < bricks_used(files.run())
-}
-
-test "a reader that goes away ends the tool with 141" with scenarios {
+test "bad input is named, and exits with 2" with scenarios {
   files = Files { model: drawn("R"), stock: "1 1x1 red" }
   files.with_machine(() => {
-    process = start_command("model stock")
-    process.close_output()
-    expect process.wait_for_exit(1m) == 141
+    write_file("empty", "")
+    write_file("binary", [u8(255)])
+    for (arguments, message) in [
+      ("model nowhere", "nowhere: no such file or folder"),
+      ("empty stock", "empty: the model has no cubes"),
+      ("binary stock", "binary: it isn't UTF-8 text"),
+      ("model model", "model:1: expected a count first, such as 12"),
+    ] {
+      expect run_command(arguments) == refused(message)
+    }
+
+    expect run_command("model").exit_code == 2
+    expect run_command("model stock --effort 0").exit_code == 2
   })
+}
+
+test "a bad line of the shop is named, even if there's nothing to buy" with scenarios {
+  message = "shop:2: expected a price from 0 to 1000000 with at most two decimals, such as 0.12"
+  files = Files { model: post, stock: "4 1x2 red\n", shop: "5 1x2 red @ 0.10\n2 1x2 red @ 0.045\n" }
+  expect files.run() == refused(message)
+}
+
+test "a line that ends in a bare CR doesn't swallow the next" with scenarios {
+  (layers, box, place) = each(
+    ("RR\n---\rRR\r", "2 1x2 red", "model:5"),
+    ("RR", "1 1x1 red\r1 1x2 red\r", "stock:1"),
+    ("RR", "# my box\r1 1x2 red\r", "stock:1"),
+  )
+  files = Files { model: drawn(layers), stock: box }
+  expect files.run()
+    == refused("{place}: a line has to end in LF or CR LF, and this has another kind of break")
 }
 
 test "a color is found in the stock, however each file types its name" with scenarios {
@@ -218,16 +226,7 @@ test "a color is found in the stock, however each file types its name" with scen
   expect result.stderr == "" and result.exit_code == 0
 }
 
-test "a line that ends in a bare CR doesn't swallow the next" with scenarios {
-  (layers, box, place) = each(
-    ("RR\n---\rRR\r", "2 1x2 red", "model:5"),
-    ("RR", "1 1x1 red\r1 1x2 red\r", "stock:1"),
-    ("RR", "# my box\r1 1x2 red\r", "stock:1"),
-  )
-  files = Files { model: drawn(layers), stock: box }
-  expect files.run()
-    == refused("{place}: a line has to end in LF or CR LF, and this has another kind of break")
-}
+// Slips, and files that come close to one
 
 test "a # in a color's name is refused" with scenarios {
   (model, box, place) = each(
@@ -262,48 +261,115 @@ test "two kinds of brick on one line are refused" with scenarios {
     == refused("stock:1: 1x2 is a second size, and each kind of brick needs its own line")
 }
 
+const stray_at = "a color's name can't hold an @, so remove it and any price that came with it"
+const stray_comma = "a color's name can't end in a comma, so remove that comma"
+
+test "a price or a comma after a stock's color is refused, and nothing is bought" with scenarios {
+  (box, message) = each(
+    ("1 1x2 red\n  2 1x2 red @ 0.04\n  1 1x2 red @ 0.10\n", "stock:2: {stray_at}"),
+    ("4 1x2 red, # my box\n", "stock:1: {stray_comma}"),
+  )
+  files = Files { model: post, stock: box, shop: post_prices }
+  expect files.run("--postage 3.50") == refused(message)
+}
+
 test "files that only come close to a slip are planned" with scenarios {
   model = "#a post\nR = gray 2 # not #1\n------\nRR #foot\n--- RR\nRR\n--- z = 2\nRR\n---#top\nRR\n"
   box = "#my box\n3 1x2 gray 2 # and 1 2x4 lost\n2 1x2 gray 2 #\n"
   expect Files { model, stock: box }.run() == post_plan(owned: 5, list: none, color: "gray 2")
 }
 
-test "a brick that holds the model together is bought, with all of the budget" with scenarios {
-  files = arch("5 1x4 red @ 0.20\n9 1x1 red @ 0.01\n")
-  expect files.run("--budget 0.2") == joined_arch("Bricks to buy: 1, for 0.20\n  1 1x4 red @ 0.20")
+test "a shop's price, a comma inside a name and any comment are good" with scenarios {
+  files = Files {
+    model: "R = red, dark # @ home,\n---\nRR\n---\nRR\n",
+    stock: "1 1x2 red, dark # @ 0.04,\n",
+    shop: "5 1x2 red, dark@0.10 # was @ 0.12,\n",
+  }
+
+  list = "Bricks to buy: 1, for 0.10\n  1 1x2 red, dark @ 0.10"
+  expect files.run() == post_plan(owned: 1, list: list, height: 2, color: "red, dark")
 }
 
-test "a plan stays loose if the brick that would hold it is over the budget" with scenarios {
-  stdout = """
-    Colors: R = red
-    {legend}
+// Options
 
-    Layer 1 of 2: 2 of 1x1 red
-          1   2   3   4
-        ┌───┐       ┌───┐
-      1 │ R │       │ R!│
-        └───┘       └───┘
+test "--seed picks the plan, and is 1 by default" with scenarios {
+  files = Files {
+    model: drawn("RR\nRR\n---\nBB\nBB\n---\n".repeat(12)),
+    stock: "24 1x2 red\n12 2x2 blue",
+  }
 
-    Layer 2 of 2: 2 of 1x2 red
-          1   2   3   4
-        ┌───────┬───────┐
-      1 │ R   R │ R!  R!│
-        └───────┴───────┘
-
-    Bricks used: 4
-      used  in stock  brick
-         2         2  1x1 red
-         2         2  1x2 red
-
-    Bricks to buy: none
-
-    Loose sections: 1
-      2 bricks (3 cubes) from layer 1, row 1, column 4
-
-    """
-  files = arch("5 1x4 red @ 0.20\n9 1x1 red @ 0.01\n")
-  expect files.run("--budget 0.19") == CommandResult { exit_code: 1, stdout }
+  usual = files.run()
+  other = files.run("--seed 2")
+  expect files.run("--seed 1") == usual
+  expect other.exit_code == 0 and other.stdout != usual.stdout
 }
+
+fn bricks_used(result: CommandResult) -> Int {
+  count =
+    result.stdout.lines().filter_map(line => (try line.strip_prefix("Bricks used: ")).to_int())
+  count.first() else panic("a plan says how many bricks it uses")
+}
+
+// The usual effort isn't enough to polish every one of these layers.
+test "a higher --effort finds a plan with fewer bricks" with scenarios {
+  box = "300 1x6 blue\n999 1x4 red\n999 1x3 red\n999 1x1 red"
+  files = Files { model: drawn("BBBBBB\n---\nRRRRRR\n---\n".repeat(300)), stock: box }
+  expect bricks_used(files.run("--effort 2")) < bricks_used(files.run())
+}
+
+test "a bad budget exits with 2" with scenarios {
+  budget = each("", "-1", "+1", ".5", "1.", "0.100", "1e2", "1000000.01", "lots")
+  files = Files { model: post, stock: "4 1x2 red\n", shop: "" }
+  result = files.run("--budget={budget}")
+  expect result.exit_code == 2 and result.stdout == "" and result.stderr.contains("--budget")
+}
+
+test "a bad postage exits with 2" with scenarios {
+  postage = each(" 3.505", "", "=", " -1", " +1", " .5", " 1.", " 3,50", " 1000000.01", " free")
+  files = Files { model: post, stock: "4 1x2 red\n", shop: post_prices }
+  result = files.run("--postage{postage}")
+  expect result.exit_code == 2 and result.stdout == ""
+  expect result.stderr.lines()[0].contains("--postage")
+}
+
+test "a budget needs a shop" with scenarios {
+  files = Files { model: drawn("R"), stock: "1 1x1 red" }
+  result = files.run("--budget 1")
+  expect result.exit_code == 2 and result.stdout == ""
+  expect result.stderr.contains("--budget needs --shop")
+}
+
+test "postage needs a shop" with scenarios {
+  options = each("--postage 3.50", "--postage 0", "--budget 9 --postage 3.50")
+  files = Files { model: drawn("RR\n---\nRR\n---\nRR\n---\nRR\n"), stock: "4 1x2 red\n" }
+  result = files.run(options)
+  expect result.exit_code == 2 and result.stdout == ""
+  expect result.stderr.contains("--postage needs --shop")
+}
+
+test "a second shop is refused, and doesn't replace the first" with scenarios {
+  files = Files { model: drawn("RR"), stock: "" }
+  files.with_machine(() => {
+    write_file("a.shop", "1 1x2 red @ 0.04\n")
+    write_file("b.shop", "1 1x2 red @ 0.50\n")
+    result = run_command("model stock --shop a.shop --shop b.shop")
+    expect result.exit_code == 2 and result.stdout == ""
+    expect result.stderr.contains("--shop was given twice")
+  })
+}
+
+test "any option that's given twice is refused by name, even with the same value" with scenarios {
+  options = ["--seed 1", "--effort 1", "--shop shop", "--budget 9", "--postage 1"]
+  again = options[each(0..options.size)]
+  files = Files { model: drawn("RR"), stock: "1 1x2 red", shop: "" }
+  files.with_machine(() => {
+    result = run_command("{again.replace(" ", each(" ", "="))} model stock {options.join(" ")}")
+    expect result.exit_code == 2 and result.stdout == ""
+    expect result.stderr.contains("{again.cut(' ').0} was given twice")
+  })
+}
+
+// Buying bricks
 
 test "a kind is bought from its cheapest line first" with scenarios {
   prices = "# a seller's list\n5 2x1 Red @ 0.1\n1 1x2 red@0.04 # was @ 0.09\n20 1x1 red @ 0.06\n1 1x2 red @ 0.04\n"
@@ -410,37 +476,6 @@ test "a low total comes before few bricks" with scenarios {
   expect files.run() == CommandResult { exit_code: 0, stdout }
 }
 
-test "too few studs are counted over both files, whatever the budget" with scenarios {
-  stderr = "bricks: the stock and the shop are too small: the model has 8 visible red cubes, and there are only bricks for 6\n"
-  files = Files { model: post, stock: "1 1x2 red\n", shop: "2 1x2 red @ 0.04\n9 1x2 blue @ 0.01\n" }
-  expect files.run(each("", "--budget 0")) == CommandResult { exit_code: 3, stderr }
-}
-
-test "if every plan is over the budget, the lowest total is given" with scenarios {
-  files = Files { model: post, stock: "1 1x2 red\n", shop: "5 1x2 red @ 0.10\n2 1x2 red @ 0.04\n" }
-  expect files.run("--budget 0.17") == over_budget("0.18")
-}
-
-test "a bad line of the shop is named, even if there's nothing to buy" with scenarios {
-  message = "shop:2: expected a price from 0 to 1000000 with at most two decimals, such as 0.12"
-  files = Files { model: post, stock: "4 1x2 red\n", shop: "5 1x2 red @ 0.10\n2 1x2 red @ 0.045\n" }
-  expect files.run() == refused(message)
-}
-
-test "a bad budget exits with 2" with scenarios {
-  budget = each("", "-1", "+1", ".5", "1.", "0.100", "1e2", "1000000.01", "lots")
-  files = Files { model: post, stock: "4 1x2 red\n", shop: "" }
-  result = files.run("--budget={budget}")
-  expect result.exit_code == 2 and result.stdout == "" and result.stderr.contains("--budget")
-}
-
-test "a budget needs a shop" with scenarios {
-  files = Files { model: drawn("R"), stock: "1 1x1 red" }
-  result = files.run("--budget 1")
-  expect result.exit_code == 2 and result.stdout == ""
-  expect result.stderr.contains("--budget needs --shop")
-}
-
 test "an empty shop is still a shop" with scenarios {
   (box, words) =
     each(("4 1x2 red", "\n\nBricks to buy: none\n\n"), ("", "the stock and the shop are too small"))
@@ -448,6 +483,8 @@ test "an empty shop is still a shop" with scenarios {
   result = files.run()
   expect (result.stdout + result.stderr).contains(words)
 }
+
+// Postage
 
 test "postage is listed last, and is part of the total" with scenarios {
   files = Files { model: post, stock: "1 1x2 red\n", shop: post_prices }
@@ -535,69 +572,52 @@ test "postage is paid once for several kinds, and on a loose plan too" with scen
   expect files.run("--postage 0.99") == CommandResult { exit_code: 1, stdout }
 }
 
+// Budgets
+
+test "a brick that holds the model together is bought, with all of the budget" with scenarios {
+  files = arch("5 1x4 red @ 0.20\n9 1x1 red @ 0.01\n")
+  expect files.run("--budget 0.2") == joined_arch("Bricks to buy: 1, for 0.20\n  1 1x4 red @ 0.20")
+}
+
+test "a plan stays loose if the brick that would hold it is over the budget" with scenarios {
+  stdout = """
+    Colors: R = red
+    {legend}
+
+    Layer 1 of 2: 2 of 1x1 red
+          1   2   3   4
+        ┌───┐       ┌───┐
+      1 │ R │       │ R!│
+        └───┘       └───┘
+
+    Layer 2 of 2: 2 of 1x2 red
+          1   2   3   4
+        ┌───────┬───────┐
+      1 │ R   R │ R!  R!│
+        └───────┴───────┘
+
+    Bricks used: 4
+      used  in stock  brick
+         2         2  1x1 red
+         2         2  1x2 red
+
+    Bricks to buy: none
+
+    Loose sections: 1
+      2 bricks (3 cubes) from layer 1, row 1, column 4
+
+    """
+  files = arch("5 1x4 red @ 0.20\n9 1x1 red @ 0.01\n")
+  expect files.run("--budget 0.19") == CommandResult { exit_code: 1, stdout }
+}
+
+test "if every plan is over the budget, the lowest total is given" with scenarios {
+  files = Files { model: post, stock: "1 1x2 red\n", shop: "5 1x2 red @ 0.10\n2 1x2 red @ 0.04\n" }
+  expect files.run("--budget 0.17") == over_budget("0.18")
+}
+
 test "a plan is refused if its postage takes it over the budget" with scenarios {
   files = Files { model: post, stock: "1 1x2 red\n", shop: post_prices }
   expect files.run("--postage 3.50 --budget {each("3.67", "3.50", "0.18", "0")}")
     == over_budget("3.68")
-}
-
-test "a bad postage exits with 2" with scenarios {
-  postage = each(" 3.505", "", "=", " -1", " +1", " .5", " 1.", " 3,50", " 1000000.01", " free")
-  files = Files { model: post, stock: "4 1x2 red\n", shop: post_prices }
-  result = files.run("--postage{postage}")
-  expect result.exit_code == 2 and result.stdout == ""
-  expect result.stderr.lines()[0].contains("--postage")
-}
-
-test "postage needs a shop" with scenarios {
-  options = each("--postage 3.50", "--postage 0", "--budget 9 --postage 3.50")
-  files = Files { model: drawn("RR\n---\nRR\n---\nRR\n---\nRR\n"), stock: "4 1x2 red\n" }
-  result = files.run(options)
-  expect result.exit_code == 2 and result.stdout == ""
-  expect result.stderr.contains("--postage needs --shop")
-}
-
-const stray_at = "a color's name can't hold an @, so remove it and any price that came with it"
-const stray_comma = "a color's name can't end in a comma, so remove that comma"
-
-test "a price or a comma after a stock's color is refused, and nothing is bought" with scenarios {
-  (box, message) = each(
-    ("1 1x2 red\n  2 1x2 red @ 0.04\n  1 1x2 red @ 0.10\n", "stock:2: {stray_at}"),
-    ("4 1x2 red, # my box\n", "stock:1: {stray_comma}"),
-  )
-  files = Files { model: post, stock: box, shop: post_prices }
-  expect files.run("--postage 3.50") == refused(message)
-}
-
-test "a shop's price, a comma inside a name and any comment are good" with scenarios {
-  files = Files {
-    model: "R = red, dark # @ home,\n---\nRR\n---\nRR\n",
-    stock: "1 1x2 red, dark # @ 0.04,\n",
-    shop: "5 1x2 red, dark@0.10 # was @ 0.12,\n",
-  }
-
-  list = "Bricks to buy: 1, for 0.10\n  1 1x2 red, dark @ 0.10"
-  expect files.run() == post_plan(owned: 1, list: list, height: 2, color: "red, dark")
-}
-
-test "a second shop is refused, and doesn't replace the first" with scenarios {
-  files = Files { model: drawn("RR"), stock: "" }
-  files.with_machine(() => {
-    write_file("a.shop", "1 1x2 red @ 0.04\n")
-    write_file("b.shop", "1 1x2 red @ 0.50\n")
-    result = run_command("model stock --shop a.shop --shop b.shop")
-    expect result.exit_code == 2 and result.stdout == ""
-    expect result.stderr.contains("--shop was given twice")
-  })
-}
-
-test "any option that's given twice is refused by name, even with the same value" with scenarios {
-  options = ["--seed 1", "--effort 1", "--shop shop", "--budget 9", "--postage 1"]
-  again = options[each(0..options.size)]
-  files = Files { model: drawn("RR"), stock: "1 1x2 red", shop: "" }
-  files.with_machine(() => {
-    result = run_command("{again.replace(" ", each(" ", "="))} model stock {options.join(" ")}")
-    expect result.exit_code == 2 and result.stdout == ""
-    expect result.stderr.contains("{again.cut(' ').0} was given twice")
-  })
 }
