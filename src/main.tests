@@ -126,9 +126,96 @@ test "a plan with a loose section is printed, and exits with 1" with scenarios {
   )
 }
 
+test "a wall's joints are staggered, and its loose post is marked" with scenarios {
+  stdout = """
+    Colors: R = red, B = blue
+    {legend}
+
+    Layer 1 of 2: 1 of 1x1 blue, 1 of 1x2 red, 1 of 1x4 red
+          1   2   3   4   5   6   7
+        ┌───────────────┬───────┬───┐
+      1 │ R   R   R   R │ R   R │ B!│
+        └───────────────┴───────┴───┘
+
+    Layer 2 of 2: 1 of 1x1 blue, 1 of 1x2 red, 1 of 1x4 red
+          1   2   3   4   5   6   7
+        ┌───────┬───────────────┬───┐
+      1 │ R   R │ R   R   R   R │ B!│
+        └───────┴───────────────┴───┘
+
+    Bricks used: 6
+      used  in stock  brick
+         2         5  1x1 blue
+         2         2  1x2 red
+         2         2  1x4 red
+
+    Loose sections: 1
+      2 bricks (2 cubes) from layer 1, row 1, column 7
+
+    """
+  files = Files {
+    model: "R = red\nB = blue\n--- bottom\nRRRRRRB\n--- top\nRRRRRRB\n",
+    stock: "2 1x4 red\n2 1x2 red\n5 1x1 blue\n",
+  }
+
+  expect files.run() == CommandResult { exit_code: 1, stdout }
+}
+
 test "several loose sections exit with 1 too" with scenarios {
   files = Files { model: drawn("RRR"), stock: "3 1x1 red" }
   expect files.run().exit_code == 1
+}
+
+test "a hidden cube takes the color with the most to spare, which gets a number" with scenarios {
+  stdout = """
+    Colors: R = red, 1 = pink
+    {legend}
+
+    Layer 1 of 3: 1 of 3x3 red
+          1   2   3
+        ┌───────────┐
+      1 │ R   R   R │
+        │           │
+      2 │ R   R   R │
+        │           │
+      3 │ R   R   R │
+        └───────────┘
+
+    Layer 2 of 3: 1 of 1x1 pink, 4 of 1x1 red
+          1   2   3
+            ┌───┐
+      1   · │ R │ ·
+        ┌───┼───┼───┐
+      2 │ R │ 1 │ R │
+        └───┼───┼───┘
+      3   · │ R │ ·
+            └───┘
+
+    Layer 3 of 3: 1 of 3x3 red
+          1   2   3
+        ┌───────────┐
+      1 │ R   R   R │
+        │           │
+      2 │ R   R   R │
+        │           │
+      3 │ R   R   R │
+        └───────────┘
+
+    Bricks used: 7
+      used  in stock  brick
+         1         3  1x1 pink
+         4         5  1x1 red
+         2         2  3x3 red
+
+    Loose sections: none
+
+    """
+  files = Files {
+    model: "R = red\n---\nRRR\nRRR\nRRR\n---\n.R.\nRRR\n.R.\n---\nRRR\nRRR\nRRR\n",
+    stock: "2 3x3 red\n5 1x1 red\n2 1x1 gray\n3 1x1 pink\n",
+  }
+
+  expect files.run() == CommandResult { exit_code: 0, stdout }
 }
 
 test "a reader that goes away ends the tool with 141" with scenarios {
@@ -145,6 +232,12 @@ test "a reader that goes away ends the tool with 141" with scenarios {
 test "a stock that's too small exits with 3, and prints no plan" with scenarios {
   files = Files { model: drawn("RRB"), stock: "1 1x1 red\n9 1x1 blue" }
   stderr = "bricks: the stock is too small: the model has 2 visible red cubes, and there are only bricks for 1\n"
+  expect files.run() == CommandResult { exit_code: 3, stderr }
+}
+
+test "a color's studs are counted, and not its bricks" with scenarios {
+  files = Files { model: drawn("RRRB"), stock: "1 1x2 red\n9 1x1 blue\n" }
+  stderr = "bricks: the stock is too small: the model has 3 visible red cubes, and there are only bricks for 2\n"
   expect files.run() == CommandResult { exit_code: 3, stderr }
 }
 
@@ -226,6 +319,43 @@ test "a color is found in the stock, however each file types its name" with scen
   expect result.stderr == "" and result.exit_code == 0
 }
 
+test "CR LF, an empty layer, a turned brick and two spellings of a color are read" with scenarios {
+  stdout = """
+    Colors: W = weiss
+    {legend}
+
+    Layer 1 of 3: 1 of 1x2 weiss
+          1   2
+        ┌───────┐
+      1 │ W   W │
+        └───────┘
+
+    Layer 2 of 3: empty
+
+    Layer 3 of 3: 1 of 1x2 weiss
+          1
+        ┌───┐
+      1 │ W!│
+        │   │
+      2 │ W!│
+        └───┘
+
+    Bricks used: 2
+      used  in stock  brick
+         2         2  1x2 weiss
+
+    Loose sections: 1
+      1 brick (2 cubes) from layer 3, row 1, column 1
+
+    """
+  files = Files {
+    model: "W = Weiß\r\n---\r\nWW\r\n---\r\n---\r\nW\r\nW\r\n",
+    stock: "1 2x1 WEISS\r\n1 1x2 weiß\r\n",
+  }
+
+  expect files.run() == CommandResult { exit_code: 1, stdout }
+}
+
 // Slips, and files that come close to one
 
 test "a # in a color's name is refused" with scenarios {
@@ -263,6 +393,12 @@ test "two kinds of brick on one line are refused" with scenarios {
 
 const stray_at = "a color's name can't hold an @, so remove it and any price that came with it"
 const stray_comma = "a color's name can't end in a comma, so remove that comma"
+
+test "a second size is named before an @ or a last comma" with scenarios {
+  files = Files { model: drawn("RRRR"), stock: "1 1x4 red\n2 1x4 red @ 0.10, 3 1x2 blue,\n" }
+  expect files.run()
+    == refused("stock:2: 1x2 is a second size, and each kind of brick needs its own line")
+}
 
 test "a price or a comma after a stock's color is refused, and nothing is bought" with scenarios {
   (box, message) = each(
@@ -607,8 +743,11 @@ test "a plan stays loose if the brick that would hold it is over the budget" wit
       2 bricks (3 cubes) from layer 1, row 1, column 4
 
     """
-  files = arch("5 1x4 red @ 0.20\n9 1x1 red @ 0.01\n")
-  expect files.run("--budget 0.19") == CommandResult { exit_code: 1, stdout }
+  (prices, options) = each(
+    ("5 1x4 red @ 0.20\n9 1x1 red @ 0.01\n", "--budget 0.19"),
+    ("1 1x4 red @ 0.15\n", "--postage 3.50 --budget 3.64"),
+  )
+  expect arch(prices).run(options) == CommandResult { exit_code: 1, stdout }
 }
 
 test "if every plan is over the budget, the lowest total is given" with scenarios {
