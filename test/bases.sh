@@ -3,7 +3,7 @@
 #
 # A base is the squares of a winding path. So it has such a plan: a long brick joins each square to
 # the next, in one layer and then the other, and a square brick finishes each end.
-set -eu
+. "$(dirname "$0")/helpers.sh"
 
 # Takes a seed, the side of a square, and the top layer's letter.
 draw_base() {
@@ -39,7 +39,6 @@ draw_base() {
   }'
 }
 
-failures=0
 for seed in $(seq 1 24); do
   side=$((seed % 4 ? 2 : 1))
   if [ $((seed % 3)) -eq 0 ]; then top=B; else top=R; fi
@@ -48,7 +47,5 @@ for seed in $(seq 1 24); do
     printf '999 %s red\n999 %s blue\n' $size $size
   done > stock
 
-  "$PROGRAM" model stock > plan || { echo "base $seed exits with $?"; failures=$((failures + 1)); }
+  "$PROGRAM" model stock > plan || fail "base $seed exits with $?"
 done
-
-[ $failures -eq 0 ]
