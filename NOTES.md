@@ -19,7 +19,6 @@ Each of these holds for bought bricks as it does for my own.
 
 ## Other rules
 - No baseplate is assumed, so the underside is visible, and two towers that stand side by side are two sections.
-- All sections but the one with the most cubes are loose.
 - Loose sections are listed largest first, and each is named by the cube that it starts from. Of two equal sections, the one that starts in the lowest layer, row and column comes first, or is the main one.
 - Every brick is one layer tall.
 - A stock's lines for one kind add up, and so do a shop's lines for one kind at one price.
@@ -30,7 +29,6 @@ Each of these holds for bought bricks as it does for my own.
 - A short row ends in empty places, and a layer may be empty. A space in a row, a blank line between two rows and a model with no cubes are refused.
 - In staggering, bridging one stud's length of joint is worth one more brick.
 - A hidden brick from my stock takes the color that I have the most to spare of. In the diagrams, a color that has no letter in the model gets a number.
-- Every slab of two layers with even sides from 2 to 32 holds together in plenty of 2x4s and 2x2s, with the default seed and effort, in under 10 seconds.
 - Large bricks get no shorter search than small ones, though it takes longer.
 - When the search gives up, it lists the bricks that its last try lacked. Fewer might do. With a shop, they're what neither file had, for whichever try lacked the fewest.
 - The same files, seed, effort, budget and postage always give the same plan.

@@ -1,0 +1,9 @@
+R = red
+---
+RR
+---
+RR
+---
+RR
+---
+RR

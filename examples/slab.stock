@@ -1,0 +1,1 @@
+128 2x8 red

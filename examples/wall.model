@@ -1,0 +1,6 @@
+R = red
+B = blue
+--- bottom
+RRRRRRB
+--- top
+RRRRRRB
