@@ -67,6 +67,7 @@ pub fn missing_from(stock: Stock, bricks: [Brick]) -> Map<Kind, Int> {
   }
 
   claim every _, count in result { count > 0 }
+  claim result.is_empty() == stay_in_stock(bricks, stock)
 
   var missing = Map<Kind, Int>()
   for kind, used in tally(bricks) {
